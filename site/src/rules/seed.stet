@@ -24,8 +24,8 @@ pub fn Conditions.new(mountain: Mountain, weather: Weather, spot: Spot) -> Condi
   }
 }
 
-// Why a seed can't sprout somewhere.
-pub type Lack = land | soil | light | warmth | coolness
+// Why a seed can't sprout somewhere. It lacks room where a grown plant already stands.
+pub type Lack = land | soil | light | warmth | coolness | room
 
 // Returns the first need that isn't met. A heavy seed's food makes up for poor soil and light.
 pub fn Conditions.lack(self, kind: Kind) -> Lack? {
