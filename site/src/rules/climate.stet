@@ -18,7 +18,7 @@ type Swing = Int where -20 <= it <= 20
 // The wind is the autumn's, in meters a second.
 pub data Weather { year: Int, swing: Swing, wind: Point }
 
-// The weather is settled by the mountain's number, so the forecast is always right.
+// The weather is settled by the mountain's number, so a later year's can be forecast.
 pub fn Weather.new(mountain_number: Int, year: Int) -> Weather {
   var dice = random.stream(mountain_number, 2 * year)
   side = if dice.chance(0.5) { 1.0 } else { -1.0 }

@@ -12,6 +12,31 @@ pub spec fn can_sprout(seed: Seed, standing: [Spot], mountain: Mountain, weather
     and every spot in standing { not spot.crowds(seed.spot) }
 }
 
+// A seedling that blooms has beaten every seedling near it, and none of those had more food.
+pub spec fn winners_are_best_fed(seeds: [Seed], fates: [Fate]) -> Bool {
+  fates.size == seeds.size and every i in 0..seeds.size {
+    every j in 0..seeds.size {
+      if i != j and fates[i] == :blooms and seeds[j].spot.crowds(seeds[i].spot) {
+        fates[j] != :blooms and (fates[j] != :crowded_out or seeds[j].food <= seeds[i].food)
+      }
+    }
+  }
+}
+
+// A seedling is only ever lost to a neighbor that has at least as much food.
+pub spec fn losers_had_a_rival(seeds: [Seed], fates: [Fate]) -> Bool {
+  fates.size == seeds.size and every i in 0..seeds.size {
+    if fates[i] == :crowded_out {
+      any j in 0..seeds.size {
+        j != i
+          and fates[j] is :blooms | :crowded_out
+          and seeds[j].spot.crowds(seeds[i].spot)
+          and seeds[j].food >= seeds[i].food
+      }
+    }
+  }
+}
+
 // Returns each seed's fate, in the same order.
 pub fn decide(seeds: [Seed], standing: [Spot], mountain: Mountain, weather: Weather) -> List<Fate> {
   claim result.size == seeds.size
@@ -19,26 +44,7 @@ pub fn decide(seeds: [Seed], standing: [Spot], mountain: Mountain, weather: Weat
     (result[i] is :blooms | :crowded_out) == can_sprout(seeds[i], standing, mountain, weather)
   }
 
-  // A seedling that blooms has beaten every seedling near it, and none of those had more food.
-  claim every i in 0..seeds.size {
-    every j in 0..seeds.size {
-      if i != j and result[i] == :blooms and seeds[j].spot.crowds(seeds[i].spot) {
-        result[j] != :blooms and (result[j] != :crowded_out or seeds[j].food <= seeds[i].food)
-      }
-    }
-  }
-
-  // A seedling is only ever lost to a neighbor that has at least as much food.
-  claim every i in 0..seeds.size {
-    if result[i] == :crowded_out {
-      any j in 0..seeds.size {
-        j != i
-          and result[j] is :blooms | :crowded_out
-          and seeds[j].spot.crowds(seeds[i].spot)
-          and seeds[j].food >= seeds[i].food
-      }
-    }
-  }
+  claim winners_are_best_fed(seeds, result) and losers_had_a_rival(seeds, result)
 
   lacks = seeds.map(seed => lack_of(seed, standing, mountain, weather))
   List.filled_by(seeds.size, i => fate_of(i, seeds, lacks, weather.year))

@@ -1,0 +1,71 @@
+// In autumn one head bursts where it's aimed, and each of the others drops seeds beside itself.
+import random
+import ./climate { Weather }
+import ./flight { Step, Throw }
+import ./mountain { Circle, Mountain }
+import ./plant { Plant }
+import ./seed { Seed }
+import ./spot { Point }
+
+// The wind on the day can be off the forecast by this share of its speed.
+const gustiness = 0.35
+
+const seeds_dropped = 2
+
+// A flower's color is within this many degrees of its parent's.
+const hue_drift = 16
+
+// The head is the id of the plant to burst.
+pub data Aim { head: Int, throw: Throw }
+
+pub type Flight { pub readonly seed: Seed, pub readonly path: List<Step> }
+  // A seed lies where its path ends.
+  claim not @path.is_empty() and @seed.spot == @path[@path.size - 1].point.spot()
+
+// Returns the flight of each seed that the `ripe` plants let go.
+pub fn scatter(
+  plants: [Plant],
+  ripe: [Int],
+  aim: Aim,
+  mountain: Mountain,
+  year: Int,
+) -> List<Flight> {
+  claim every flight in result { ripe.has(flight.seed.parent) and flight.seed.fell == year }
+
+  var dice = random.stream(mountain.number, 2 * year + 1)
+  forecast = Weather(mountain.number, year).wind
+  gust = Point.toward(360.0 * dice.float(), gustiness * forecast.length() * dice.float())
+  day = Day { year, wind: forecast.plus(gust), stones: mountain.stones }
+  var flights = List<Flight>()
+  for id in ripe {
+    drop = Throw { kind: plants[id].kind(), tilt: dice.between(-180, 180), burst: 14 }
+    (throw, count) = if id == aim.head {
+      (aim.throw, aim.throw.kind.count)
+    } else {
+      (drop, seeds_dropped)
+    }
+
+    for _ in 0..count { flights.push(day.release(id, plants[id], throw, edit dice)) }
+  }
+
+  flights
+}
+
+type Day { year: Int, wind: Point, stones: [Circle] }
+
+fn Day.release(self, id: Int, parent: Plant, throw: Throw, edit dice: random.Rng) -> Flight {
+  claim result.seed.parent == id and result.seed.fell == @year
+  claim identical(result.path[0].point, parent.spot().point())
+
+  path = throw.fly(parent.spot().point(), @wind, @stones, edit dice)
+  seed = Seed {
+    parent: id,
+    kind: throw.kind,
+    food: dice.between(throw.kind.least_food, throw.kind.most_food),
+    hue: (parent.hue() + dice.between(-hue_drift, hue_drift)).floor_mod(360),
+    fell: @year,
+    spot: path[path.size - 1].point.spot(),
+  }
+
+  Flight { seed, path }
+}

@@ -1,0 +1,151 @@
+// The whole population, and how it passes from one autumn to the next.
+import ./autumn { Aim, Flight }
+import ./climate { Weather, summit_height }
+import ./mountain { Mountain, MountainNumber }
+import ./plant { Plant }
+import ./seed { Conditions, Seed, meets_needs }
+import ./spring { Fate }
+
+pub type Refusal = died_out | not_ripe
+
+// A meadow in autumn. It keeps every plant that ever grew, and a plant's id is its position.
+pub type Meadow {
+  pub readonly mountain: Mountain,
+  pub readonly year: Int,
+  pub readonly plants: List<Plant>,
+  pub readonly sleeping: List<Seed>,
+}
+  claim not @plants.is_empty()
+  // Every plant but the first grew from a seed, and so has exactly one parent.
+  claim every id in 0..@plants.size { (@plants[id].seed is none) == (id == 0) }
+  // That parent came before it, and was in flower when the seed fell.
+  claim every id in 0..@plants.size {
+    if @plants[id].seed is some(seed) {
+      seed.parent < id and fell_from(@plants, seed) and seed.fell < @plants[id].first_year
+    }
+  }
+  claim every seed in @sleeping { fell_from(@plants, seed) and seed.fell < @year }
+  // Nothing ever sprouted where its needs weren't met that spring.
+  claim every plant in @plants { had_its_needs_met(plant, @mountain) }
+
+spec fn fell_from(plants: [Plant], seed: Seed) -> Bool {
+  0 <= seed.parent < plants.size and plants[seed.parent].blooms_in(seed.fell)
+}
+
+spec fn had_its_needs_met(plant: Plant, mountain: Mountain) -> Bool {
+  seed = plant.seed else return true
+  weather = Weather(mountain.number, plant.first_year)
+  meets_needs(Conditions(mountain, weather, seed.spot), seed.kind)
+}
+
+pub fn Meadow.new(number: MountainNumber) -> Meadow {
+  Meadow { mountain: Mountain(number), year: 1, plants: [Plant(none, 1, number)], sleeping: [] }
+}
+
+pub fn Meadow.weather(self, year: Int) -> Weather { Weather(@mountain.number, year) }
+
+// The ids of the plants that flower in this year.
+pub fn Meadow.flowers_in(self, year: Int) -> List<Int> {
+  claim every id in result { 0 <= id < @plants.size and @plants[id].blooms_in(year) }
+  claim every id in 0..@plants.size {
+    if @plants[id].blooms_in(year) { result.has(id) }
+  }
+
+  var ids = List<Int>()
+  for id, plant in @plants {
+    if plant.blooms_in(year) { ids.push(id) }
+  }
+
+  ids
+}
+
+pub fn Meadow.flowers(self) -> List<Int> { @flowers_in(@year) }
+
+pub fn Meadow.highest_flower(self) -> Int? { @flowers().max_by(id => @plants[id].spot().height()) }
+
+// A seed is alive in every ripe head, and wherever one sleeps in the soil.
+pub fn Meadow.has_living_seed(self) -> Bool {
+  claim result == (@sleeping.size > 0 or any plant in @plants { plant.blooms_in(@year) })
+
+  not @sleeping.is_empty() or @plants.any(plant => plant.blooms_in(@year))
+}
+
+// The first year in which a flower bloomed on the summit.
+pub fn Meadow.arrival(self) -> Int? {
+  @plants.first_where(plant => plant.spot().height() >= summit_height)?.first_year
+}
+
+// What happened between two autumns. The seeds are those that were asleep and then those that
+// flew, and each has a fate.
+pub data Turn { flights: List<Flight>, seeds: List<Seed>, fates: List<Fate> }
+
+// The aim has to name a ripe head, unless there's none and the meadow can only wait.
+pub fn Meadow.pass_year(edit self, aim: Aim?) -> Turn {
+  // The game goes on for just as long as a living seed remains.
+  claim succeeds == (old @has_living_seed() and old @allows(aim))
+  claim if fails { identical(self, old self) } else { @year == old @year + 1 }
+
+  // The past is never rewritten, and each new plant is a seed that slept or flew, and then won.
+  claim @plants.size >= old @plants.size and @plants[..old @plants.size] == old @plants
+  claim if succeeds {
+    result.seeds == old @sleeping + result.flights.map(flight => flight.seed)
+  }
+
+  claim if succeeds {
+    every id in old @plants.size..@plants.size { bloomed(@plants[id], result.seeds, result.fates) }
+  }
+
+  // Crowded seedlings compete by food, and no winner or sleeper goes missing.
+  claim if succeeds { spring.winners_are_best_fed(result.seeds, result.fates) }
+  claim if succeeds { spring.losers_had_a_rival(result.seeds, result.fates) }
+  claim if succeeds {
+    @plants.size == old @plants.size + result.fates.count(fate => fate == :blooms)
+  }
+
+  claim if succeeds {
+    @sleeping.size == result.fates.count(fate => fate is :sleeps(_))
+  }
+
+  if not @has_living_seed() { fail Refusal.died_out }
+  if not @allows(aim) { fail Refusal.not_ripe }
+  flights = match aim {
+    some(chosen) => autumn.scatter(@plants, @flowers(), chosen, @mountain, @year)
+    none => List<Flight>()
+  }
+
+  year = @year + 1
+  seeds = @sleeping + flights.map(flight => flight.seed)
+  standing = @flowers_in(year).map(id => @plants[id].spot())
+  fates = spring.decide(seeds, standing, @mountain, @weather(year))
+  (seedlings, sleepers) = sort_out(seeds, fates, year, @mountain.number)
+  @plants += seedlings
+  @sleeping = sleepers
+  @year = year
+  Turn { flights, seeds, fates }
+}
+
+fn Meadow.allows(self, aim: Aim?) -> Bool {
+  chosen = aim else return not @plants.any(plant => plant.blooms_in(@year))
+  0 <= chosen.head < @plants.size and @plants[chosen.head].blooms_in(@year)
+}
+
+spec fn bloomed(plant: Plant, seeds: [Seed], fates: [Fate]) -> Bool {
+  any i in 0..min(seeds.size, fates.size) { fates[i] == :blooms and plant.seed == seeds[i] }
+}
+
+// Returns the new plants, and the seeds that sleep on.
+fn sort_out(seeds: [Seed], fates: [Fate], year: Int, number: Int) -> (List<Plant>, List<Seed>) {
+  require seeds.size == fates.size
+  claim every plant in result.0 { plant.first_year == year and bloomed(plant, seeds, fates) }
+  claim every seed in result.1 { seeds.has(seed) }
+  claim result.0.size == fates.count(fate => fate == :blooms)
+  claim result.1.size == fates.count(fate => fate is :sleeps(_))
+
+  var seedlings = List<Plant>(), sleepers = List<Seed>()
+  for i, seed in seeds {
+    if fates[i] == :blooms { seedlings.push(Plant(seed, year, number)) }
+    if fates[i] is :sleeps(_) { sleepers.push(seed) }
+  }
+
+  (seedlings, sleepers)
+}

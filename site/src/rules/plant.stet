@@ -1,0 +1,34 @@
+// A plant, which never changes once it has sprouted.
+import ./climate { Weather, warmest }
+import ./mountain { home }
+import ./seed { Kind, Seed }
+import ./spot { Spot }
+
+pub const lifespan = 3
+
+const first_hue = 335
+
+// It flowers in each year from its first to its last. Only the first flower has no seed.
+pub data Plant { seed: Seed?, first_year: Int, last_year: Int }
+
+// The weather is known ahead, so a plant's last year is too: it dies of age or of the heat.
+pub fn Plant.new(seed: Seed?, year: Int, mountain_number: Int) -> Plant {
+  claim result.seed == seed and result.first_year == year
+  claim year <= result.last_year < year + lifespan
+
+  spot = seed?.spot else home
+  var years = 1
+  while years < lifespan and Weather(mountain_number, year + years).temperature(spot) <= warmest {
+    years += 1
+  }
+
+  Plant { seed, first_year: year, last_year: year + years - 1 }
+}
+
+// A plant has no spot or parent of its own to get wrong. They're its seed's.
+pub fn Plant.spot(self) -> Spot { @seed?.spot else home }
+pub fn Plant.parent(self) -> Int? { @seed?.parent }
+pub fn Plant.hue(self) -> Int { @seed?.hue else first_hue }
+pub fn Plant.kind(self) -> Kind { @seed?.kind else :light }
+
+pub fn Plant.blooms_in(self, year: Int) -> Bool { @first_year <= year <= @last_year }

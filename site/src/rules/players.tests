@@ -1,0 +1,58 @@
+// Ways to play a whole game, for other tests to use.
+import ./autumn { Aim }
+import ./flight { Throw }
+import ./meadow { Meadow }
+import ./seed { Conditions, Kind }
+import ./spot { Point }
+
+// A careless player always throws straight uphill, and a contrary one always downhill. A careful
+// one looks at what lies in the landing ring, as a person would.
+pub type Player = contrary | careless | careful
+
+pub fn Player.choose(self, meadow: Meadow) -> Aim? {
+  head = try meadow.highest_flower()
+  throw = match self {
+    :contrary => Throw { kind: :heavy, tilt: 180, burst: 100 }
+    :careless => Throw { kind: :light, tilt: 0, burst: 40 }
+    :careful => try throws().max_by(throw => promise(meadow, head, throw))
+  }
+
+  Aim { head, throw }
+}
+
+// Plays until the meadow arrives or dies out, or for thirty years.
+pub fn Player.play(self, number: Int) -> Meadow {
+  var meadow = Meadow(number)
+  while meadow.has_living_seed() and meadow.arrival() is none and meadow.year < 30 {
+    _ = meadow.pass_year(@choose(meadow))
+  }
+
+  meadow
+}
+
+fn throws() -> List<Throw> {
+  var all = List<Throw>()
+  for kind in Kind.all {
+    for tilt in -90..=90 by 30 {
+      for burst in 25..=100 by 25 { all.push(Throw { kind, tilt, burst }) }
+    }
+  }
+
+  all
+}
+
+// Scores the places in the ring where a seed could sprout next spring. Higher is much better.
+fn promise(meadow: Meadow, head: Int, throw: Throw) -> Int {
+  ring = throw.landing(meadow.plants[head].spot().point(), meadow.weather(meadow.year).wind)
+  next = meadow.weather(meadow.year + 1)
+  var score = 0
+  for sample in 0..12 {
+    offset = Point.toward(137.5 * F64(sample), ring.radius * (F64(sample) / 12.0).sqrt())
+    spot = ring.center.plus(offset).spot()
+    if Conditions(meadow.mountain, next, spot).lack(throw.kind) is none {
+      score += max(spot.height() - next.heat_line() - spot.x.abs() / 8, 1).pow(2)
+    }
+  }
+
+  score * if throw.kind == :light { 2 } else { 1 }
+}
