@@ -1,0 +1,68 @@
+// Simple shapes on a canvas. Once a brush looks through a camera, it draws in meters with y upward.
+import browser
+import math { tau }
+import ../rules/spot { Point }
+import ./camera { Camera }
+
+// The density is how many of the canvas's pixels there are across a CSS pixel.
+pub data Brush { pen: CanvasRenderingContext2D, density: F64 = 1.0 }
+
+pub fn Brush.look_through(self, camera: Camera) {
+  origin = camera.to_screen(Point(0.0, 0.0)).times(@density)
+  scale = camera.scale * @density
+  @pen.set_transform(scale, 0, 0, -scale, origin.x, origin.y)
+  @pen.line_cap = :round
+  @pen.line_join = :round
+}
+
+// Goes back to CSS pixels, with y downward.
+pub fn Brush.look_at_screen(self) { @pen.set_transform(@density, 0, 0, @density, 0, 0) }
+
+pub fn Brush.fill(self, color: Str, outline: fn()) {
+  @pen.begin_path()
+  outline()
+  @pen.fill_style = color
+  @pen.fill()
+}
+
+pub fn Brush.stroke(self, color: Str, width: F64, outline: fn()) {
+  @pen.begin_path()
+  outline()
+  @pen.stroke_style = color
+  @pen.line_width = width
+  @pen.stroke()
+}
+
+pub fn Brush.dash(self, color: Str, width: F64, outline: fn()) {
+  @pen.set_line_dash([2.5 * width, 3.5 * width])
+  @stroke(color, width, outline)
+  @pen.set_line_dash(List<F64>())
+}
+
+pub fn Brush.faded(self, opacity: F64, draw: fn()) {
+  @pen.global_alpha = opacity
+  draw()
+  @pen.global_alpha = 1
+}
+
+pub fn Brush.disc(self, color: Str, center: Point, radius: F64) {
+  @fill(color, () => @circle(center, radius))
+}
+
+// The rest add to the outline that `fill`, `stroke` or `dash` is about to paint.
+
+pub fn Brush.circle(self, center: Point, radius: F64) {
+  @pen.move_to(center.x + radius, center.y)
+  @pen.arc(center.x, center.y, radius, 0, tau)
+}
+
+pub fn Brush.line(self, points: [Point]) {
+  for i, point in points {
+    if i == 0 { @pen.move_to(point.x, point.y) } else { @pen.line_to(point.x, point.y) }
+  }
+}
+
+pub fn Brush.curve(self, from: Point, bend: Point, to: Point) {
+  @pen.move_to(from.x, from.y)
+  @pen.quadratic_curve_to(bend.x, bend.y, to.x, to.y)
+}

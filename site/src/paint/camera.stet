@@ -1,0 +1,40 @@
+// Which part of the mountain is on the canvas.
+import ../rules/climate { Weather }
+import ../rules/mountain { peak }
+import ../rules/spot { Point }
+
+// The canvas's size in CSS pixels.
+pub data Frame { width: F64, height: F64 }
+
+// The scale is in pixels to the meter.
+pub data Camera { frame: Frame, center: Point, scale: F64 }
+
+pub fn Camera.to_screen(self, point: Point) -> Point {
+  offset = point.minus(@center).times(@scale)
+  Point(@frame.width / 2.0 + offset.x, @frame.height / 2.0 - offset.y)
+}
+
+pub fn Camera.to_mountain(self, x: F64, y: F64) -> Point {
+  @center.plus(Point(x - @frame.width / 2.0, @frame.height / 2.0 - y).times(1.0 / @scale))
+}
+
+// The camera that has moved this share of the way to the other.
+pub fn Camera.blend(self, other: Camera, share: F64) -> Camera {
+  meters_a_pixel = (1.0 - share) / @scale + share / other.scale
+  Camera { ..other, center: @center.blend(other.center, share), scale: 1.0 / meters_a_pixel }
+}
+
+pub fn Frame.whole_mountain(self) -> Camera { @fit(Point(0.0, peak / 2.0), 1000.0, peak + 150.0) }
+
+// Shows these points and the band where seeds can sprout, with room to aim beyond it.
+pub fn Frame.close_up(self, points: [Point], weather: Weather) -> Camera {
+  (xs, ys) = (points.map(point => point.x), points.map(point => point.y))
+  (left, right) = ((xs.min() else 0.0) - 50.0, (xs.max() else 0.0) + 50.0)
+  bottom = min(ys.min() else peak, F64(weather.heat_line())) - 60.0
+  top = max((ys.max() else 0.0) + 40.0, F64(weather.frost_line()) + 170.0)
+  @fit(Point((left + right) / 2.0, (bottom + top) / 2.0), max(right - left, 380.0), top - bottom)
+}
+
+fn Frame.fit(self, center: Point, across: F64, up: F64) -> Camera {
+  Camera { frame: self, center, scale: min(@width / across, @height / up) }
+}

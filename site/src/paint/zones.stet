@@ -1,0 +1,42 @@
+// The scorched land below the meadow, the snow above it, and the lines between them.
+import browser
+import ../rules/climate { coldest, summit_height, warmest }
+import ../rules/mountain { half_width }
+import ../rules/spot { Point, bulge }
+import ./brush { Brush }
+
+const below_all = -600.0
+const above_all = 1400.0
+
+// This tints only what's already drawn, so it goes after the land and before the sky.
+pub fn draw(brush: Brush, heat_line: F64) {
+  frost_line = heat_line + F64(warmest - coldest)
+  brush.pen.global_composite_operation = :source_atop
+  tint(brush, "#e6a25899", contour(heat_line), below_all)
+  tint(brush, "#d0763c38", ragged(heat_line - 26.0), below_all)
+  tint(brush, "#b85c3a2e", ragged(heat_line - 110.0), below_all)
+  tint(brush, "#e6f0ff6b", contour(frost_line), above_all)
+  tint(brush, "#f0f6ff48", ragged(frost_line + 24.0), above_all)
+  tint(brush, "#f8fbff38", ragged(frost_line + 110.0), above_all)
+  tint(brush, "#ffffff30", ragged(frost_line + 260.0), above_all)
+  brush.stroke("#b4501e", 1.2, () => brush.line(contour(heat_line)))
+  brush.stroke("#ffffff", 1.2, () => brush.line(contour(frost_line)))
+  brush.dash("#5b3d8f", 1.6, () => brush.line(contour(F64(summit_height))))
+  brush.pen.global_composite_operation = :source_over
+}
+
+fn tint(brush: Brush, color: Str, edge: List<Point>, to_height: F64) {
+  brush.fill(color, () => brush.line(edge + contour(to_height).reversed()))
+}
+
+fn ragged(height: F64) -> List<Point> {
+  contour(height).map(at => {
+    Point(at.x, at.y + 9.0 * ((at.x + height) / 37.0).sin() + 5.0 * (at.x / 13.0).sin())
+  })
+}
+
+fn contour(height: F64) -> List<Point> {
+  List.filled_by(241, i => at_height(half_width * (F64(i) / 120.0 - 1.0), height))
+}
+
+fn at_height(x: F64, height: F64) -> Point { Point(x, height + x * x / F64(bulge)) }
