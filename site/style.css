@@ -18,4 +18,93 @@
 }
 
 .stage { position: relative; overflow: hidden; }
-.stage canvas { position: absolute; width: 100%; height: 100%; touch-action: none; }
+.stage canvas { position: absolute; width: 100%; height: 100%; touch-action: none; cursor: crosshair; }
+
+.wind {
+  position: absolute;
+  inset: 12px auto auto 12px;
+  display: flex;
+  align-items: center;
+  gap: 8px;
+  margin: 0;
+  padding: 5px 14px 5px 5px;
+  border-radius: 99px;
+  background: #fffcf2e8;
+  font-weight: 600;
+  pointer-events: none;
+}
+.wind span {
+  display: grid;
+  place-items: center;
+  width: 26px;
+  height: 26px;
+  border-radius: 50%;
+  background: #2b5680;
+  color: white;
+}
+
+/* The notebook, beside the stage */
+
+.notebook {
+  display: flex;
+  flex-direction: column;
+  gap: 14px;
+  padding: 20px;
+  overflow-y: auto;
+  border-left: 1px solid var(--rule);
+}
+.notebook :is(h1, h2, p, dl, dd) { margin: 0; }
+.notebook h1 { font-size: 1.4rem; line-height: 1.2; }
+.notebook h2 { font-size: 1.08rem; }
+.notebook section { display: flex; flex-direction: column; gap: 12px; }
+.notebook :is(small, dt, .date) { color: #5d6455; }
+
+.census {
+  display: flex;
+  justify-content: space-between;
+  padding: 10px 0;
+  border-block: 1px solid var(--rule);
+}
+.census dt { font-size: 0.78rem; }
+.census dd { font: 600 1.35rem var(--font-heading); }
+
+.picker { display: flex; align-items: center; gap: 6px; }
+.picker h2 { flex: 1; }
+
+.kinds { display: grid; grid-template-columns: 1fr 1fr; gap: 8px; }
+.kinds button {
+  display: grid;
+  align-content: start;
+  gap: 2px;
+  padding: 9px 10px;
+  border: 1px solid #b9af96;
+  border-radius: 10px;
+  text-align: left;
+  white-space: normal;
+}
+.kinds small { line-height: 1.3; }
+.kinds [aria-pressed="true"] {
+  border-color: var(--primary);
+  background: white;
+  box-shadow: 0 0 0 1px var(--primary);
+}
+
+.sliders { display: grid; gap: 8px; }
+.sliders span { display: flex; justify-content: space-between; }
+.sliders input { width: 100%; }
+
+.outlook { padding: 9px 12px; border-radius: 10px; background: #f3e0c8; }
+.outlook b { color: #85390f; font-size: 0.82rem; }
+.outlook.good { background: #e0ebcd; b { color: #28591f; } }
+.outlook.cold { background: #dfe9f1; b { color: #2b5680; } }
+
+.go { min-height: 46px; font-size: 1rem; }
+
+@media (max-width: 720px) {
+  .game { grid-template: 54dvh minmax(0, 1fr) / minmax(0, 1fr); }
+  .notebook { padding: 14px; border-left: 0; }
+  .sliders { grid-template-columns: 1fr 1fr; gap: 16px; }
+
+  /* What a turn needs comes first, so that it takes no scrolling. */
+  .notebook section, .go, .kinds { order: -1; }
+}

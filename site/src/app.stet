@@ -1,5 +1,26 @@
+import ./controls { Controls }
+import ./game
 import ./stage { Stage }
+import ./words
 
 view Page() {
-  <main class="game light"><Stage/></main>
+  <main class="game light">
+    <Stage/>
+    <div class="notebook">
+      <header>
+        <h1>"A Meadow Walks Uphill"</h1>
+        <p class="date">"Autumn of year {game.now.year}, on mountain {game.now.mountain.number}"</p>
+      </header>
+      <Census/>
+      if game.now.has_living_seed() { <Controls/> } else { <h2>"The last seed has died"</h2> }
+    </div>
+  </main>
+}
+
+view Census() {
+  <dl class="census">
+    <div><dt>"Flowers"</dt><dd>"{game.now.flowers().size}"</dd></div>
+    <div><dt>"Seeds asleep"</dt><dd>"{game.now.sleeping.size}"</dd></div>
+    <div><dt>"Warming"</dt><dd>"+{words.degrees(game.weather.warming())}"</dd></div>
+  </dl>
 }

@@ -1,34 +1,78 @@
-// The canvas, and the loop that draws it.
+// The canvas, with the loop that draws it and the gestures that it takes.
 import browser
+import icons { Icon }
+import extra/gestures
+import ./game
 import ./paint/brush { Brush }
-import ./paint/camera { Frame }
+import ./paint/camera { Camera, Frame }
+import ./paint/flowers
 import ./paint/land
-import ./paint/scenery
-import ./paint/sky
-import ./paint/zones
-import ./rules/mountain { Mountain }
 import ./rules/spot { Point }
+import ./scene
+import ./words
+
+// A tap picks a flower that's within this many pixels.
+const tap_reach = 20.0
+
+// The camera of the latest frame.
+var lens: Camera? = none
+var pointers = gestures.Pointers.new()
 
 pub view Stage() {
   <div class="stage">
-    <canvas role="img" aria-label="The mountain" on.mount={await animate(element)}></canvas>
+    <canvas
+      role="img"
+      aria-label="The mountain, with {game.now.flowers().size.with_noun("flower", "flowers")}"
+      on.mount={await animate(element)}
+      on.pointerdown={if event.button == 0 { @pointers.press(event) }}
+      on.pointermove={if @pointers.move(event) is some(motion) { drag(motion) }}
+      on.pointerup={if @pointers.lift(event) { tap(event.x, event.y) }}
+      on.pointercancel={@pointers.cancel(event)}
+    ></canvas>
+    <WindVane/>
   </div>
+}
+
+view WindVane() {
+  <p class="wind">
+    <span style.rotate="{game.weather.wind.bearing()}deg"><Icon name={icons.arrow_up}/></span>
+    "Wind {words.wind(game.weather.wind)}"
+  </p>
+}
+
+fn drag(motion: gestures.Motion) {
+  seen = @lens else return
+  if motion.pointer_count == 1 { game.aim_at(seen.to_mountain(motion.x, motion.y)) }
+}
+
+fn tap(x: F64, y: F64) {
+  seen = @lens else return
+  point = seen.to_mountain(x, y)
+  root = point.minus(Point(0.0, flowers.stem))
+  if not game.pick_near(root, tap_reach / seen.scale) { game.aim_at(point) }
 }
 
 fn animate(canvas: HTMLCanvasElement) {
   pen = canvas.get_context("2d") else return
-  shown = Mountain(1)
-  picture = land.paint(shown)
+  ground = land.paint(game.now.mountain)
+  var last_frame = await Window.next_frame()
   loop {
-    _ = await Window.next_frame()
+    time = await Window.next_frame()
+
+    // A hidden tab gets no frames, so the gap is limited.
+    elapsed = min(time - last_frame, 500.0) / 1000.0
+    last_frame = time
     brush = Brush { pen, density: min(window.device_pixel_ratio, 2.0) }
-    lens = wipe(canvas, brush).whole_mountain()
-    land.draw(brush, lens, picture)
-    brush.look_through(lens)
-    zones.draw(brush, 31.0)
-    scenery.draw(brush, shown)
-    sky.draw_behind(brush, lens)
+    scene.draw(brush, glide(wipe(canvas, brush), elapsed), ground, time / 1000.0)
   }
+}
+
+// Eases the camera toward the best view. It starts from a view of the whole mountain.
+fn glide(frame: Frame, elapsed: F64) -> Camera {
+  from = @lens else frame.whole_mountain()
+  moved = from.blend(scene.best_view(frame), 1.0 - (-3.0 * elapsed).exp())
+  @lens = moved
+  moved
 }
 
 // Clears the canvas, gives it as many pixels as it has on the screen, and returns its size.

@@ -49,6 +49,16 @@ pub fn Brush.disc(self, color: Str, center: Point, radius: F64) {
   @fill(color, () => @circle(center, radius))
 }
 
+// Writes on a slip of paper. The brush has to be looking at the screen.
+pub fn Brush.tag(self, text: Str, color: Str, center: Point) {
+  @pen.font = "600 12px system-ui, sans-serif"
+  @pen.text_align = :center
+  width = @pen.measure_text(text).width + 14.0
+  @fill("#fffcf2e0", () => @pen.round_rect(center.x - width / 2.0, center.y - 10.0, width, 20, 10))
+  @pen.fill_style = color
+  @pen.fill_text(text, center.x, center.y + 4.0)
+}
+
 // The rest add to the outline that `fill`, `stroke` or `dash` is about to paint.
 
 pub fn Brush.circle(self, center: Point, radius: F64) {

@@ -4,6 +4,7 @@ import ../rules/climate { coldest, summit_height, warmest }
 import ../rules/mountain { half_width }
 import ../rules/spot { Point, bulge }
 import ./brush { Brush }
+import ./camera { Camera }
 
 const below_all = -600.0
 const above_all = 1400.0
@@ -23,6 +24,21 @@ pub fn draw(brush: Brush, heat_line: F64) {
   brush.stroke("#ffffff", 1.2, () => brush.line(contour(frost_line)))
   brush.dash("#5b3d8f", 1.6, () => brush.line(contour(F64(summit_height))))
   brush.pen.global_composite_operation = :source_over
+}
+
+pub fn draw_labels(brush: Brush, camera: Camera, heat_line: F64) {
+  frost_line = heat_line + F64(warmest - coldest)
+  brush.look_at_screen()
+  draw_label(brush, camera, "↓ too warm next spring", "#8a3a12", heat_line, 13.0)
+  draw_label(brush, camera, "↑ too cold next spring", "#2b5680", frost_line, -13.0)
+  draw_label(brush, camera, "summit", "#5b3d8f", F64(summit_height), 0.0)
+}
+
+// A label sits `drop` pixels below its line, as far left as the screen and the mountain allow.
+fn draw_label(brush: Brush, camera: Camera, text: Str, color: Str, height: F64, drop: F64) {
+  ridge = -half_width * (1.0 - height / 1330.0) * 0.85
+  at = camera.to_screen(at_height(max(camera.to_mountain(100.0, 0.0).x, ridge), height))
+  brush.tag(text, color, at.plus(Point(0.0, drop)))
 }
 
 fn tint(brush: Brush, color: Str, edge: List<Point>, to_height: F64) {

@@ -30,12 +30,16 @@ const kept_on_ground = 0.7
 
 const downhill_pull = Point(0.0, -0.1)
 
-// The meters that a full burst carries this kind of seed in still air.
-pub fn full_reach(kind: Kind) -> F64 { build_of(kind).reach }
+// The throw that comes nearest to carrying this far, and this way, in still air.
+pub fn Throw.carrying(kind: Kind, carry: Point) -> Throw {
+  tilt = carry.bearing().round().to_int_clamped(-180, 180)
+  burst = (100.0 * carry.length() / build_of(kind).reach).round().to_int_clamped(10, 100)
+  Throw { kind, tilt, burst }
+}
 
 // How far the throw carries in still air, and which way.
 pub fn Throw.carry(self) -> Point {
-  Point.toward(F64(@tilt), full_reach(@kind) * F64(@burst) / 100.0)
+  Point.toward(F64(@tilt), build_of(@kind).reach * F64(@burst) / 100.0)
 }
 
 // A gentler throw is lower and sooner over, by this factor.

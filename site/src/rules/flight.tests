@@ -43,3 +43,7 @@ test "no seed comes to rest in a stone" (throw: Throw) {
 
 const boulder_field =
   Mountain(1).stones.filter(stone => stone.center.distance(Point(0.0, 550.0)) < 250.0)
+
+test "pointing at the tip of a throw's arrow gives that throw" (throw: Throw) {
+  expect Throw.carrying(throw.kind, throw.carry()) == throw
+}

@@ -3,7 +3,8 @@ import ./autumn { Aim, Flight }
 import ./climate { Weather, summit_height }
 import ./mountain { Mountain, MountainNumber }
 import ./plant { Plant }
-import ./seed { Conditions, Seed, meets_needs }
+import ./seed { Conditions, Kind, Lack, Seed, meets_needs }
+import ./spot { Point, Spot }
 import ./spring { Fate }
 
 pub type Refusal = died_out | not_ripe
@@ -63,6 +64,27 @@ pub fn Meadow.flowers(self) -> List<Int> { @flowers_in(@year) }
 
 pub fn Meadow.highest_flower(self) -> Int? { @flowers().max_by(id => @plants[id].spot().height()) }
 
+// The one of these plants that's nearest to the point, unless that's out of reach.
+pub fn Meadow.nearest(self, ids: [Int], point: Point, reach: F64) -> Int? {
+  nearest = try ids.min_by(id => @plants[id].spot().point().distance(point))
+  if @plants[nearest].spot().point().distance(point) <= reach { nearest } else { none }
+}
+
+// Where the flowers are, or if there are none, where the seeds sleep.
+pub fn Meadow.extent(self) -> List<Point> {
+  flowers = @flowers().map(id => @plants[id].spot().point())
+  if flowers.is_empty() { @sleeping.map(seed => seed.spot.point()) } else { flowers }
+}
+
+// The spots of the plants that will still be there next spring.
+fn Meadow.standing(self) -> List<Spot> { @flowers_in(@year + 1).map(id => @plants[id].spot()) }
+
+// What a seed that stopped here this autumn would lack.
+pub fn Meadow.lack_next_spring(self, kind: Kind, spot: Spot) -> Lack? {
+  trial = Seed { parent: 0, kind, food: 0, hue: 0, fell: @year, spot }
+  spring.lack_of(trial, @standing(), @mountain, @weather(@year + 1))
+}
+
 // A seed is alive in every ripe head, and wherever one sleeps in the soil.
 pub fn Meadow.has_living_seed(self) -> Bool {
   claim result == (@sleeping.size > 0 or any plant in @plants { plant.blooms_in(@year) })
@@ -115,8 +137,7 @@ pub fn Meadow.pass_year(edit self, aim: Aim?) -> Turn {
 
   year = @year + 1
   seeds = @sleeping + flights.map(flight => flight.seed)
-  standing = @flowers_in(year).map(id => @plants[id].spot())
-  fates = spring.decide(seeds, standing, @mountain, @weather(year))
+  fates = spring.decide(seeds, @standing(), @mountain, @weather(year))
   (seedlings, sleepers) = sort_out(seeds, fates, year, @mountain.number)
   @plants += seedlings
   @sleeping = sleepers

@@ -50,7 +50,7 @@ pub fn decide(seeds: [Seed], standing: [Spot], mountain: Mountain, weather: Weat
   List.filled_by(seeds.size, i => fate_of(i, seeds, lacks, weather.year))
 }
 
-fn lack_of(seed: Seed, standing: [Spot], mountain: Mountain, weather: Weather) -> Lack? {
+pub fn lack_of(seed: Seed, standing: [Spot], mountain: Mountain, weather: Weather) -> Lack? {
   claim (result is none) == can_sprout(seed, standing, mountain, weather)
 
   if Conditions(mountain, weather, seed.spot).lack(seed.kind) is some(lack) { return lack }

@@ -1,0 +1,100 @@
+// The controls for this autumn's throw.
+import icons { Icon }
+import ./game
+import ./rules/flight { Throw }
+import ./rules/seed { Conditions, Kind }
+import ./rules/spot { Point }
+import ./words
+
+pub view Controls() {
+  <section class="controls" aria-label="This autumn's throw">
+    if game.head_root is some(root) {
+      <HeadPicker root={root}/>
+      <SeedPicker/>
+      <Sliders/>
+      <Outlook root={root}/>
+    } else {
+      <p>"Nothing is in flower, but the soil still holds living seed. It may yet wake."</p>
+    }
+    <button class="primary go" on.click={game.pass_year()}>
+      if game.head is none { "Wait for spring" } else { "Burst the seed head" }
+    </button>
+  </section>
+}
+
+view HeadPicker(root: Point) {
+  live is_alone = game.now.flowers().size < 2
+
+  <div class="picker">
+    <h2>"Seed head at {words.meters(root.spot().height())}"</h2>
+    <button
+      class="icon small"
+      aria-label="Previous flower"
+      disabled={@is_alone}
+      on.click={game.pick_next(-1)}
+    >
+      <Icon name={icons.chevron_left}/>
+    </button>
+    <button
+      class="icon small"
+      aria-label="Next flower"
+      disabled={@is_alone}
+      on.click={game.pick_next(1)}
+    >
+      <Icon name={icons.chevron_right}/>
+    </button>
+  </div>
+}
+
+view SeedPicker() {
+  <div class="kinds" role="group" aria-label="Seeds">
+    for kind in Kind.all {
+      <button
+        class="plain"
+        aria-pressed={game.throw.kind == kind}
+        on.click={game.set_throw(Throw { ..game.throw, kind })}
+      >
+        <strong>"{kind.count} {kind.name} seeds"</strong>
+        <small>{words.strength(kind)}</small>
+      </button>
+    }
+  </div>
+}
+
+view Sliders() {
+  <div class="sliders">
+    <label>
+      <span>"Tilt" <b class="tilt">{words.tilt(game.throw.tilt)}</b></span>
+      <input
+        type="range"
+        aria-label="Tilt"
+        min="-180"
+        max="180"
+        value={game.throw.tilt}
+        on.input={game.set_throw(Throw { ..game.throw, tilt: value })}
+      />
+    </label>
+    <label>
+      <span>"Burst" <b class="burst">"{game.throw.burst}%"</b></span>
+      <input
+        type="range"
+        aria-label="Burst"
+        min="10"
+        max="100"
+        value={game.throw.burst}
+        on.input={game.set_throw(Throw { ..game.throw, burst: value })}
+      />
+    </label>
+  </div>
+}
+
+view Outlook(root: Point) {
+  live middle = game.throw.landing(root, game.weather.wind).center.spot()
+  live lack = game.now.lack_next_spring(game.throw.kind, @middle)
+
+  <div class="outlook" class.good={@lack is none} class.cold={@lack == :warmth}>
+    <small>"Middle of the ring, next spring"</small>
+    <p>{words.conditions(Conditions(game.now.mountain, game.next_spring, @middle))}</p>
+    <p><b>{words.outlook(@lack)}</b></p>
+  </div>
+}

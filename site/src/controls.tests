@@ -1,0 +1,60 @@
+import test_tabs { css }
+import ./playing {
+  burst, click_at, close_up, color_at, is_near, open_game, opening, point_at, settle,
+}
+import ./rules/meadow { Meadow }
+
+with test_tabs
+
+const light_seeds = "24 light seeds Fly far on the wind. Need deep soil and sun."
+const heavy_seeds = "6 heavy seeds Fall short. Can take thin soil and half shade."
+
+test "dragging aims the head, and letting go neither bursts it nor goes on aiming" {
+  (tab, camera) = (open_game(), close_up(Meadow(1)))
+  point_at(tab, camera, Point(0.0, 150.0))
+  tab.pointer_down()
+
+  // This is 102 meters left of the flower, out of the 170 that a light seed can fly.
+  point_at(tab, camera, Point(-102.0, 100.0))
+  tab.pointer_up()
+  point_at(tab, camera, Point(50.0, 200.0))
+  expect tab.texts(css(".sliders b")) == ["90° left", "60%"]
+  expect tab.is_visible("Autumn of year 1, on mountain 1")
+}
+
+test "the ring and the outlook follow the controls" {
+  (tab, meadow) = (open_game(), Meadow(1))
+  tab.click(heavy_seeds)
+  tab.type("Tilt", "180")
+  tab.type("Burst", "100")
+
+  // That's 105 meters down from 100, and then 2 meters for each of the wind's 4 m/s.
+  expect tab.is_visible("Wind 4 m/s to the right")
+  expect is_near(color_at(tab, close_up(meadow), Point(8.0, -5.0)), 0x4a1730)
+  expect meadow.weather(2).warming() == 13
+  expect tab.texts(css(".outlook p"))
+    == ["Deep soil, sun, 10.18 °C", "Too warm for a seed to sprout."]
+  tab.click(light_seeds)
+  tab.type("Tilt", "0")
+  tab.type("Burst", "80")
+  expect tab.is_visible("Too cold as yet. A seed would sleep.")
+}
+
+test "the highest flower is offered, and a click or the arrows pick another" {
+  tab = open_game()
+  expect tab.is_disabled("Next flower")
+  var meadow = Meadow(1)
+  _ = meadow.pass_year(opening)
+  burst(tab)
+  settle()
+  heights = meadow.plants.sorted_by(plant => plant.spot().x).map(plant => plant.spot().height())
+  expect tab.is_visible("Seed head at {heights.max() else 0} m")
+  click_at(tab, close_up(meadow), Point(0.0, 110.0))
+  expect tab.is_visible("Seed head at 100 m")
+  expect tab.texts(css(".sliders b")) == ["straight uphill", "50%"]
+  place = heights.find(100) else panic("the first flower has gone")
+  tab.click("Next flower")
+  expect tab.is_visible("Seed head at {heights[place + 1]} m")
+  for _ in 0..2 { tab.click("Previous flower") }
+  expect tab.is_visible("Seed head at {heights[place - 1]} m")
+}

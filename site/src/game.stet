@@ -1,0 +1,42 @@
+// The game in progress, and everything that a player can do to it.
+import ./rules/autumn { Aim }
+import ./rules/flight { Throw }
+import ./rules/meadow { Meadow }
+import ./rules/spot { Point }
+
+const first_throw = Throw { kind: :light, tilt: 0, burst: 50 }
+
+pub var now = Meadow(1)
+
+// The plant whose head is being aimed. There's none when nothing is in flower.
+pub var head: Int? = 0
+pub var throw = first_throw
+
+pub live weather = @now.weather(@now.year)
+pub live next_spring = @now.weather(@now.year + 1)
+pub live head_root = @head.map(id => @now.plants[id].spot().point())
+
+pub fn set_throw(chosen: Throw) { @throw = chosen }
+
+pub fn aim_at(target: Point) {
+  root = @head_root else return
+  @throw = Throw.carrying(@throw.kind, target.minus(root))
+}
+
+// Picks the nearest flower, and returns false if there's none within reach.
+pub fn pick_near(point: Point, reach: F64) -> Bool {
+  @head = @now.nearest(@now.flowers(), point, reach) else return false
+  true
+}
+
+// Picks the next flower to the east, or with a step of -1 to the west.
+pub fn pick_next(step: Int) {
+  in_line = @now.flowers().sorted_by(id => @now.plants[id].spot().x)
+  place = in_line.find(@head else return) else return
+  @head = in_line[(place + step).floor_mod(in_line.size)]
+}
+
+pub fn pass_year() {
+  _ = @now.pass_year(@head.map(id => Aim { head: id, throw: @throw }))
+  @head = @now.highest_flower()
+}

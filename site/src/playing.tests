@@ -1,0 +1,52 @@
+// Helpers for the page's tests. They keep a meadow of their own beside the page's, to know what
+// ought to be on the canvas, and where.
+import test_tabs { BrowserTab, TestColor, css, open_tab, wait }
+import ./paint/camera { Camera, Frame }
+import ./rules/autumn { Aim }
+import ./rules/flight { Throw }
+import ./rules/meadow { Meadow }
+import ./rules/spot { Point }
+
+// The canvas's size in a test's window.
+pub const frame = Frame { width: 940.0, height: 800.0 }
+
+// What the controls are set to when the page opens.
+pub const opening = Aim { head: 0, throw: Throw { kind: :light, tilt: 0, burst: 50 } }
+
+pub fn open_game() -> BrowserTab {
+  tab = open_tab("/")
+  tab.set_frame_rate(2)
+  settle()
+  tab
+}
+
+// Gives the camera time to come to rest.
+pub fn settle() { wait(3s) }
+
+pub fn burst(tab: BrowserTab) { tab.click("Burst the seed head") }
+
+pub fn close_up(meadow: Meadow) -> Camera {
+  frame.close_up(meadow.extent(), meadow.weather(meadow.year + 1))
+}
+
+pub fn point_at(tab: BrowserTab, camera: Camera, point: Point) {
+  pixel = camera.to_screen(point)
+  tab.point_at(css("canvas"), pixel.x, pixel.y)
+}
+
+pub fn click_at(tab: BrowserTab, camera: Camera, point: Point) {
+  point_at(tab, camera, point)
+  tab.pointer_down()
+  tab.pointer_up()
+}
+
+pub fn color_at(tab: BrowserTab, camera: Camera, point: Point) -> TestColor {
+  pixel = camera.to_screen(point)
+  tab.color_at(css("canvas"), pixel.x, pixel.y)
+}
+
+// Small shapes have smoothed edges, so a color needn't be exact.
+pub fn is_near(color: TestColor, rgb: Int) -> Bool {
+  gaps = [color.r - (rgb >> 16), color.g - ((rgb >> 8) & 255), color.b - (rgb & 255)]
+  gaps.all(gap => gap.abs() < 30)
+}

@@ -1,0 +1,34 @@
+// Puts one frame together from the state of the game.
+import browser
+import ./game
+import ./paint/aiming
+import ./paint/brush { Brush }
+import ./paint/camera { Camera, Frame }
+import ./paint/flowers
+import ./paint/land
+import ./paint/scenery
+import ./paint/sky
+import ./paint/zones
+
+// Where the camera should be heading.
+pub fn best_view(frame: Frame) -> Camera { frame.close_up(game.now.extent(), game.next_spring) }
+
+pub fn draw(brush: Brush, camera: Camera, ground: HTMLCanvasElement, seconds: F64) {
+  heat_line = F64(game.next_spring.heat_line())
+  land.draw(brush, camera, ground)
+  brush.look_through(camera)
+  zones.draw(brush, heat_line)
+  sky.draw_behind(brush, camera)
+  scenery.draw(brush, game.now.mountain)
+  draw_autumn(brush, seconds)
+  zones.draw_labels(brush, camera, heat_line)
+}
+
+fn draw_autumn(brush: Brush, seconds: F64) {
+  for seed in game.now.sleeping { flowers.draw_seed(brush, seed.kind, seed.spot.point()) }
+  for id in game.now.flowers().sorted_by(id => -game.now.plants[id].spot().y) {
+    flowers.draw_plant(brush, game.now.plants[id], 1.0, seconds)
+  }
+
+  if game.head_root is some(root) { aiming.draw(brush, root, game.throw, game.weather.wind) }
+}

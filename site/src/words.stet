@@ -1,0 +1,60 @@
+// The sentences and figures that the page shows.
+import ./rules/flight { Tilt }
+import ./rules/mountain { Ground, Light }
+import ./rules/seed { Conditions, Kind, Lack }
+import ./rules/spot { Point }
+
+pub fn degrees(hundredths: Int) -> Text { "{(F64(hundredths) / 100.0).to_fixed(2)} °C" }
+
+pub fn meters(height: Int) -> Text { "{height.with_commas()} m" }
+
+pub fn tilt(angle: Tilt) -> Text {
+  match angle {
+    0 => "straight uphill"
+    180 | -180 => "straight downhill"
+    1..=179 => "{angle}° right"
+    else => "{-angle}° left"
+  }
+}
+
+pub fn wind(velocity: Point) -> Text {
+  ways = [
+    "uphill", "up and right", "to the right", "down and right",
+    "downhill", "down and left", "to the left", "up and left",
+  ]
+  eighth = (velocity.bearing() / 45.0).round().to_int_clamped().floor_mod(8)
+  "{velocity.length().to_fixed(0)} m/s {ways[eighth]}"
+}
+
+pub table strength(kind: Kind) -> Str {
+  :light => "Fly far on the wind. Need deep soil and sun."
+  :heavy => "Fall short. Can take thin soil and half shade."
+}
+
+table ground_name(ground: Ground) -> Str {
+  :deep_soil => "Deep soil"
+  :thin_soil => "Thin soil"
+  :scree     => "Bare rock"
+  :water     => "Water"
+  :beyond    => "Thin air"
+}
+
+table light_name(light: Light) -> Str {
+  :sun        => "sun"
+  :half_shade => "half shade"
+  :deep_shade => "deep shade"
+}
+
+pub fn conditions(here: Conditions) -> Text {
+  "{ground_name(here.ground)}, {light_name(here.light)}, {degrees(here.temperature)}"
+}
+
+pub table outlook(lack: Lack?) -> Str {
+  none            => "A seed would sprout here."
+  some(:land)     => "A seed would be lost here."
+  some(:soil)     => "Too little soil for these seeds."
+  some(:light)    => "Too dark for these seeds."
+  some(:warmth)   => "Too cold as yet. A seed would sleep."
+  some(:coolness) => "Too warm for a seed to sprout."
+  some(:room)     => "A flower has this spot. A seed would sleep."
+}
