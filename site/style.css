@@ -43,6 +43,9 @@
   color: white;
 }
 
+.stage-buttons { position: absolute; inset: 12px 12px auto auto; display: flex; gap: 6px; }
+.stage-buttons button { border-radius: 99px; background: #fffcf2e8; }
+
 /* The notebook, beside the stage */
 
 .notebook {
@@ -56,7 +59,8 @@
 .notebook :is(h1, h2, p, dl, dd) { margin: 0; }
 .notebook h1 { font-size: 1.4rem; line-height: 1.2; }
 .notebook h2 { font-size: 1.08rem; }
-.notebook section { display: flex; flex-direction: column; gap: 12px; }
+.notebook :is(section, fieldset) { display: flex; flex-direction: column; gap: 12px; }
+.notebook fieldset { margin: 0; padding: 0; border: 0; }
 .notebook :is(small, dt, .date) { color: #5d6455; }
 
 .census {
@@ -98,6 +102,7 @@
 .outlook.good { background: #e0ebcd; b { color: #28591f; } }
 .outlook.cold { background: #dfe9f1; b { color: #2b5680; } }
 
+.report { font: 1rem/1.4 var(--font-heading); }
 .go { min-height: 46px; font-size: 1rem; }
 
 @media (max-width: 720px) {

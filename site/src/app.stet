@@ -13,6 +13,7 @@ view Page() {
       </header>
       <Census/>
       if game.now.has_living_seed() { <Controls/> } else { <h2>"The last seed has died"</h2> }
+      <Report/>
     </div>
   </main>
 }
@@ -23,4 +24,16 @@ view Census() {
     <div><dt>"Seeds asleep"</dt><dd>"{game.now.sleeping.size}"</dd></div>
     <div><dt>"Warming"</dt><dd>"+{words.degrees(game.weather.warming())}"</dd></div>
   </dl>
+}
+
+view Report() {
+  <p class="report" role="status">
+    if game.now.year == 1 {
+      "The mountain is warming, and these flowers can move only as seeds. "
+      <b>"Drag on the slope to aim"</b>
+      ", and lead them to the summit."
+    } else {
+      {words.report(game.last_fates)}
+    }
+  </p>
 }

@@ -1,4 +1,4 @@
-import test_tabs { css }
+import test_tabs { css, wait }
 import ./playing { burst, click_at, close_up, color_at, is_near, open_game, opening, settle }
 import ./rules/meadow { Meadow }
 import ./rules/spot { Point }
@@ -43,4 +43,20 @@ test "the land is scorched and snowy just where next spring will be too warm and
     [9.0, 17.0, 209.0, 217.0].map(y => color_at(tab, camera, Point(0.0, y))) else panic("four")
   expect scorched.r > scorched.g and low.g > low.r
   expect high.b < 110 and snowy.b > 130
+}
+
+test "a year plays out by itself, and can't be re-aimed or started twice" {
+  tab = open_game()
+  tab.double_click("Burst the seed head")
+  wait(1s)
+  click_at(tab, close_up(Meadow(1)), Point(-100.0, 100.0))
+  expect tab.is_disabled("Tilt") and tab.is_visible("Autumn of year 1, on mountain 1")
+  wait(5s)
+  expect tab.is_visible("Autumn of year 2, on mountain 1") and not tab.is_disabled("Tilt")
+  expect tab.texts(css(".sliders b")) == ["straight uphill", "50%"]
+  expect tab.texts(css(".census dd"))[..2] == ["12", "3"]
+  expect tab.has_text(
+    css(".report"),
+    "Of 24 seeds last spring: 11 bloomed, 10 got crowded out, 3 slept.",
+  )
 }

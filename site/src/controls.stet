@@ -9,15 +9,24 @@ import ./words
 pub view Controls() {
   <section class="controls" aria-label="This autumn's throw">
     if game.head_root is some(root) {
-      <HeadPicker root={root}/>
-      <SeedPicker/>
-      <Sliders/>
-      <Outlook root={root}/>
+      <fieldset disabled={not game.can_play}>
+        <HeadPicker root={root}/>
+        <SeedPicker/>
+        <Sliders/>
+        <Outlook root={root}/>
+      </fieldset>
     } else {
       <p>"Nothing is in flower, but the soil still holds living seed. It may yet wake."</p>
     }
-    <button class="primary go" on.click={game.pass_year()}>
-      if game.head is none { "Wait for spring" } else { "Burst the seed head" }
+    // A button that's really disabled would lose the keyboard's focus every year.
+    <button class="primary go" aria-disabled={not game.can_play} on.click={game.pass_year()}>
+      if not game.can_play {
+        "A year passes…"
+      } else if game.head is none {
+        "Wait for spring"
+      } else {
+        "Burst the seed head"
+      }
     </button>
   </section>
 }

@@ -1,4 +1,6 @@
 // The game in progress, and everything that a player can do to it.
+import ./paint/passage { Passage }
+import ./rules/spring { Fate }
 import ./rules/autumn { Aim }
 import ./rules/flight { Throw }
 import ./rules/meadow { Meadow }
@@ -12,6 +14,12 @@ pub var now = Meadow(1)
 pub var head: Int? = 0
 pub var throw = first_throw
 
+// While a year plays out, `now` is still the autumn that it began in.
+pub var passing: Passage? = none
+pub var seconds_passed = 0.0
+pub var last_fates: List<Fate> = []
+
+pub live can_play = @passing is none and @now.has_living_seed()
 pub live weather = @now.weather(@now.year)
 pub live next_spring = @now.weather(@now.year + 1)
 pub live head_root = @head.map(id => @now.plants[id].spot().point())
@@ -37,6 +45,22 @@ pub fn pick_next(step: Int) {
 }
 
 pub fn pass_year() {
-  _ = @now.pass_year(@head.map(id => Aim { head: id, throw: @throw }))
+  if not @can_play { return }
+  var after = copy @now
+  turn = after.pass_year(@head.map(id => Aim { head: id, throw: @throw }))
+  @passing = Passage { after, turn }
+  @seconds_passed = 0.0
+}
+
+pub fn advance(seconds: F64) {
+  film = @passing else return
+  @seconds_passed += seconds
+  if film.at(@seconds_passed).spring >= 1.0 { finish_year() }
+}
+
+pub fn finish_year() {
+  film = @passing.take() else return
+  @now = film.after
+  @last_fates = film.turn.fates
   @head = @now.highest_flower()
 }

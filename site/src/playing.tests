@@ -23,7 +23,10 @@ pub fn open_game() -> BrowserTab {
 // Gives the camera time to come to rest.
 pub fn settle() { wait(3s) }
 
-pub fn burst(tab: BrowserTab) { tab.click("Burst the seed head") }
+pub fn burst(tab: BrowserTab) {
+  tab.click("Burst the seed head")
+  tab.click("Skip ahead")
+}
 
 pub fn close_up(meadow: Meadow) -> Camera {
   frame.close_up(meadow.extent(), meadow.weather(meadow.year + 1))

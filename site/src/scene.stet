@@ -2,6 +2,7 @@
 import browser
 import ./game
 import ./paint/aiming
+import ./paint/air
 import ./paint/brush { Brush }
 import ./paint/camera { Camera, Frame }
 import ./paint/flowers
@@ -10,18 +11,32 @@ import ./paint/scenery
 import ./paint/sky
 import ./paint/zones
 
+// The heat line as it's drawn, which creeps toward the forecast.
+var heat_line = 0.0
+
+pub fn creep(share: F64) {
+  @heat_line += share * (F64(game.next_spring.heat_line()) - @heat_line)
+}
+
 // Where the camera should be heading.
 pub fn best_view(frame: Frame) -> Camera { frame.close_up(game.now.extent(), game.next_spring) }
 
 pub fn draw(brush: Brush, camera: Camera, ground: HTMLCanvasElement, seconds: F64) {
-  heat_line = F64(game.next_spring.heat_line())
   land.draw(brush, camera, ground)
   brush.look_through(camera)
-  zones.draw(brush, heat_line)
+  zones.draw(brush, @heat_line)
   sky.draw_behind(brush, camera)
   scenery.draw(brush, game.now.mountain)
-  draw_autumn(brush, seconds)
-  zones.draw_labels(brush, camera, heat_line)
+  if game.passing is some(film) {
+    progress = film.at(game.seconds_passed)
+    film.draw(brush, progress, seconds)
+    air.draw_snow(brush, camera.frame, progress.snow(), seconds)
+  } else {
+    draw_autumn(brush, seconds)
+    zones.draw_labels(brush, camera, @heat_line)
+  }
+
+  air.draw_wind(brush, camera.frame, game.weather.wind, seconds)
 }
 
 fn draw_autumn(brush: Brush, seconds: F64) {

@@ -30,6 +30,11 @@ pub view Stage() {
       on.pointercancel={@pointers.cancel(event)}
     ></canvas>
     <WindVane/>
+    <div class="stage-buttons">
+      if game.passing is not none {
+        <button on.click={game.finish_year()}><Icon name={icons.skip_forward}/>"Skip ahead"</button>
+      }
+    </div>
   </div>
 }
 
@@ -42,11 +47,14 @@ view WindVane() {
 
 fn drag(motion: gestures.Motion) {
   seen = @lens else return
-  if motion.pointer_count == 1 { game.aim_at(seen.to_mountain(motion.x, motion.y)) }
+  if game.can_play and motion.pointer_count == 1 {
+    game.aim_at(seen.to_mountain(motion.x, motion.y))
+  }
 }
 
 fn tap(x: F64, y: F64) {
   seen = @lens else return
+  if not game.can_play { return }
   point = seen.to_mountain(x, y)
   root = point.minus(Point(0.0, flowers.stem))
   if not game.pick_near(root, tap_reach / seen.scale) { game.aim_at(point) }
@@ -63,14 +71,17 @@ fn animate(canvas: HTMLCanvasElement) {
     elapsed = min(time - last_frame, 500.0) / 1000.0
     last_frame = time
     brush = Brush { pen, density: min(window.device_pixel_ratio, 2.0) }
-    scene.draw(brush, glide(wipe(canvas, brush), elapsed), ground, time / 1000.0)
+    share = 1.0 - (-3.0 * elapsed).exp()
+    game.advance(elapsed)
+    scene.creep(share)
+    scene.draw(brush, glide(wipe(canvas, brush), share), ground, time / 1000.0)
   }
 }
 
 // Eases the camera toward the best view. It starts from a view of the whole mountain.
-fn glide(frame: Frame, elapsed: F64) -> Camera {
+fn glide(frame: Frame, share: F64) -> Camera {
   from = @lens else frame.whole_mountain()
-  moved = from.blend(scene.best_view(frame), 1.0 - (-3.0 * elapsed).exp())
+  moved = from.blend(scene.best_view(frame), share)
   @lens = moved
   moved
 }

@@ -3,6 +3,7 @@ import ./rules/flight { Tilt }
 import ./rules/mountain { Ground, Light }
 import ./rules/seed { Conditions, Kind, Lack }
 import ./rules/spot { Point }
+import ./rules/spring { Fate }
 
 pub fn degrees(hundredths: Int) -> Text { "{(F64(hundredths) / 100.0).to_fixed(2)} °C" }
 
@@ -57,4 +58,32 @@ pub table outlook(lack: Lack?) -> Str {
   some(:warmth)   => "Too cold as yet. A seed would sleep."
   some(:coolness) => "Too warm for a seed to sprout."
   some(:room)     => "A flower has this spot. A seed would sleep."
+}
+
+// Tells what became of the seeds last spring.
+pub fn report(fates: [Fate]) -> Text {
+  counts = [
+    (fates.count(fate => fate == :blooms), "bloomed"),
+    (fates.count(fate => fate == :crowded_out), "got crowded out"),
+    (fates.count(fate => fate is :sleeps(_)), "slept"),
+    (fates.count(fate => fate is :dies(_)), "died"),
+  ]
+  parts = counts.filter(((count, _)) => count > 0).map(((count, verb)) => "{count} {verb}")
+  tally = "Of {fates.size.with_noun("seed", "seeds")} last spring: {parts.join(", ")}."
+  lacks = fates.filter_map(fate => match fate {
+    :sleeps(lack) | :dies(lack) => some(lack)
+    else => none
+  })
+
+  commonest = lacks.max_by(lack => lacks.count(other => other == lack)) else return tally
+  "{tally} The main bar to sprouting was {trouble(commonest)}."
+}
+
+table trouble(lack: Lack) -> Str {
+  :land     => "a lack of dry land"
+  :soil     => "poor soil"
+  :light    => "shade"
+  :warmth   => "the cold"
+  :coolness => "the heat"
+  :room     => "a lack of room"
 }

@@ -4,3 +4,14 @@ expect [0, 35, -1, -180].map(tilt)
 expect wind(Point(3.0, 4.0)) == "5 m/s up and right"
 expect wind(Point(-2.0, 0.1)) == "2 m/s to the left"
 expect wind(Point(-3.0, -4.0)) == "5 m/s down and left"
+
+expect report([:blooms]) == "Of 1 seed last spring: 1 bloomed."
+
+test "the report counts each fate, and names the commonest lack among the sleeping and the dead" {
+  fates: List<Fate> = [
+    :blooms, :crowded_out, :crowded_out, :sleeps(:soil), :dies(:soil), :dies(:soil), :dies(:soil),
+  ]
+  expect report(List.filled(3, Fate.sleeps(:warmth)) + fates)
+    == "Of 10 seeds last spring: 1 bloomed, 2 got crowded out, 4 slept, 3 died. "
+      + "The main bar to sprouting was poor soil."
+}
