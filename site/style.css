@@ -62,6 +62,7 @@
 .notebook :is(section, fieldset) { display: flex; flex-direction: column; gap: 12px; }
 .notebook fieldset { margin: 0; padding: 0; border: 0; }
 .notebook :is(small, dt, .date) { color: #5d6455; }
+.notebook footer { display: flex; justify-content: space-between; margin: auto -8px -8px; }
 
 .census {
   display: flex;

@@ -1,7 +1,10 @@
 import ./controls { Controls }
 import ./game
+import ./new_meadow { NewMeadow }
 import ./stage { Stage }
 import ./words
+
+var is_planting = false
 
 view Page() {
   <main class="game light">
@@ -14,7 +17,11 @@ view Page() {
       <Census/>
       if game.now.has_living_seed() { <Controls/> } else { <h2>"The last seed has died"</h2> }
       <Report/>
+      <footer>
+        <button class="ghost small" on.click={@is_planting = true}>"New meadow"</button>
+      </footer>
     </div>
+    if @is_planting { <NewMeadow on.close={@is_planting = false}/> }
   </main>
 }
 

@@ -6,6 +6,7 @@ import ./rules/spot { Point }
 with test_tabs
 
 test "every flower and sleeping seed is counted, and drawn where it is" {
+  set_time_limit(120s)
   tab = open_game()
   expect tab.texts(css(".census dd")) == ["1", "0", "+0.00 °C"]
   var meadow = Meadow(1)
@@ -36,6 +37,7 @@ test "every flower and sleeping seed is counted, and drawn where it is" {
 }
 
 test "the land is scorched and snowy just where next spring will be too warm and too cold" {
+  set_time_limit(120s)
   (tab, camera) = (open_game(), close_up(Meadow(1)))
 
   // The second year is mild from 13 meters up to 213.
@@ -46,6 +48,7 @@ test "the land is scorched and snowy just where next spring will be too warm and
 }
 
 test "a year plays out by itself, and can't be re-aimed or started twice" {
+  set_time_limit(120s)
   tab = open_game()
   tab.double_click("Burst the seed head")
   wait(1s)

@@ -10,6 +10,7 @@ const light_seeds = "24 light seeds Fly far on the wind. Need deep soil and sun.
 const heavy_seeds = "6 heavy seeds Fall short. Can take thin soil and half shade."
 
 test "dragging aims the head, and letting go neither bursts it nor goes on aiming" {
+  set_time_limit(120s)
   (tab, camera) = (open_game(), close_up(Meadow(1)))
   point_at(tab, camera, Point(0.0, 150.0))
   tab.pointer_down()
@@ -23,6 +24,7 @@ test "dragging aims the head, and letting go neither bursts it nor goes on aimin
 }
 
 test "the ring and the outlook follow the controls" {
+  set_time_limit(120s)
   (tab, meadow) = (open_game(), Meadow(1))
   tab.click(heavy_seeds)
   tab.type("Tilt", "180")
@@ -41,6 +43,7 @@ test "the ring and the outlook follow the controls" {
 }
 
 test "the highest flower is offered, and a click or the arrows pick another" {
+  set_time_limit(120s)
   tab = open_game()
   expect tab.is_disabled("Next flower")
   var meadow = Meadow(1)

@@ -1,13 +1,19 @@
 // The game in progress, and everything that a player can do to it.
+import storage
 import ./paint/passage { Passage }
 import ./rules/spring { Fate }
 import ./rules/autumn { Aim }
 import ./rules/flight { Throw }
+import ./rules/journal { Journal }
 import ./rules/meadow { Meadow }
+import ./rules/mountain { MountainNumber }
 import ./rules/spot { Point }
 
 const first_throw = Throw { kind: :light, tilt: 0, burst: 50 }
 
+live saved = storage.slot("journal", Journal {}, on.outside_change: resume())
+
+var history = Journal {}
 pub var now = Meadow(1)
 
 // The plant whose head is being aimed. There's none when nothing is in flower.
@@ -23,6 +29,29 @@ pub live can_play = @passing is none and @now.has_living_seed()
 pub live weather = @now.weather(@now.year)
 pub live next_spring = @now.weather(@now.year + 1)
 pub live head_root = @head.map(id => @now.plants[id].spot().point())
+
+task open { resume() }
+
+fn resume() { load(@saved.value) }
+
+pub fn start(number: MountainNumber) {
+  load(Journal { mountain: number })
+  @saved.set(@history)
+}
+
+fn load(record: Journal) {
+  replay = record.replay()
+  @history = replay.journal
+  @throw = @history.moves.filter_map(move => move?.throw).last() else first_throw
+  enter_autumn(replay.meadow, replay.last_fates)
+}
+
+fn enter_autumn(reached: Meadow, fates: [Fate]) {
+  @now = reached
+  @last_fates = fates
+  @passing = none
+  @head = @now.highest_flower()
+}
 
 pub fn set_throw(chosen: Throw) { @throw = chosen }
 
@@ -47,7 +76,10 @@ pub fn pick_next(step: Int) {
 pub fn pass_year() {
   if not @can_play { return }
   var after = copy @now
-  turn = after.pass_year(@head.map(id => Aim { head: id, throw: @throw }))
+  move = @head.map(id => Aim { head: id, throw: @throw })
+  turn = after.pass_year(move)
+  @history.moves.push(move)
+  @saved.set(@history)
   @passing = Passage { after, turn }
   @seconds_passed = 0.0
 }
@@ -59,8 +91,5 @@ pub fn advance(seconds: F64) {
 }
 
 pub fn finish_year() {
-  film = @passing.take() else return
-  @now = film.after
-  @last_fates = film.turn.fates
-  @head = @now.highest_flower()
+  if @passing is some(film) { enter_autumn(film.after, film.turn.fates) }
 }

@@ -1,9 +1,11 @@
 // Helpers for the page's tests. They keep a meadow of their own beside the page's, to know what
 // ought to be on the canvas, and where.
+import json
 import test_tabs { BrowserTab, TestColor, css, open_tab, wait }
 import ./paint/camera { Camera, Frame }
 import ./rules/autumn { Aim }
 import ./rules/flight { Throw }
+import ./rules/journal { Journal }
 import ./rules/meadow { Meadow }
 import ./rules/spot { Point }
 
@@ -16,6 +18,14 @@ pub const opening = Aim { head: 0, throw: Throw { kind: :light, tilt: 0, burst: 
 pub fn open_game() -> BrowserTab {
   tab = open_tab("/")
   tab.set_frame_rate(2)
+  settle()
+  tab
+}
+
+pub fn open_saved(saved: Journal) -> BrowserTab {
+  tab = open_tab("/")
+  tab.set_frame_rate(2)
+  tab.store(:local, "journal", json.encode(saved))
   settle()
   tab
 }

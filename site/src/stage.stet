@@ -20,7 +20,9 @@ var pointers = gestures.Pointers.new()
 
 pub view Stage() {
   <div class="stage">
+    // Each mountain gets a canvas of its own, which begins by painting the land.
     <canvas
+      key={game.now.mountain.number}
       role="img"
       aria-label="The mountain, with {game.now.flowers().size.with_noun("flower", "flowers")}"
       on.mount={await animate(element)}
@@ -63,6 +65,8 @@ fn tap(x: F64, y: F64) {
 fn animate(canvas: HTMLCanvasElement) {
   pen = canvas.get_context("2d") else return
   ground = land.paint(game.now.mountain)
+  @lens = none
+  @pointers = gestures.Pointers.new()
   var last_frame = await Window.next_frame()
   loop {
     time = await Window.next_frame()

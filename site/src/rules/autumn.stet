@@ -1,4 +1,5 @@
 // In autumn one head bursts where it's aimed, and each of the others drops seeds beside itself.
+import json { Json }
 import random
 import ./climate { Weather }
 import ./flight { Step, Throw }
@@ -17,6 +18,7 @@ const hue_drift = 16
 
 // The head is the id of the plant to burst.
 pub data Aim { head: Int, throw: Throw }
+pub Aim is Json
 
 pub type Flight { pub readonly seed: Seed, pub readonly path: List<Step> }
   // A seed lies where its path ends.

@@ -1,4 +1,5 @@
 // How a seed flies through the wind, bounces off stones and rolls to a stop.
+import json { Json }
 import random
 import ./mountain { Circle }
 import ./seed { Kind }
@@ -11,6 +12,7 @@ pub type Tilt = Int where -180 <= it <= 180
 pub type Burst = Int where 10 <= it <= 100
 
 pub data Throw { kind: Kind, tilt: Tilt, burst: Burst }
+pub Throw is Json
 
 // Where a seed is at one step, and how many meters it's off the ground.
 pub data Step { point: Point, lift: F64, has_hit_stone: Bool = false }

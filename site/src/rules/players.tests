@@ -1,6 +1,7 @@
 // Ways to play a whole game, for other tests to use.
 import ./autumn { Aim }
 import ./flight { Throw }
+import ./journal { Journal }
 import ./meadow { Meadow }
 import ./seed { Conditions, Kind }
 import ./spot { Point }
@@ -20,14 +21,19 @@ pub fn Player.choose(self, meadow: Meadow) -> Aim? {
   Aim { head, throw }
 }
 
+pub fn Player.play(self, number: Int) -> Meadow { @play_out(number).0 }
+pub fn Player.record(self, number: Int) -> Journal { @play_out(number).1 }
+
 // Plays until the meadow arrives or dies out, or for thirty years.
-pub fn Player.play(self, number: Int) -> Meadow {
-  var meadow = Meadow(number)
+fn Player.play_out(self, number: Int) -> (Meadow, Journal) {
+  var meadow = Meadow(number), journal = Journal { mountain: number }
   while meadow.has_living_seed() and meadow.arrival() is none and meadow.year < 30 {
-    _ = meadow.pass_year(@choose(meadow))
+    move = @choose(meadow)
+    _ = meadow.pass_year(move)
+    journal.moves.push(move)
   }
 
-  meadow
+  (meadow, journal)
 }
 
 fn throws() -> List<Throw> {

@@ -1,4 +1,5 @@
 // The two kinds of seed, and what each needs before it will sprout.
+import json { Json }
 import ./climate { Weather, coldest, warmest }
 import ./mountain { Ground, Light, Mountain }
 import ./spot { Spot }
@@ -8,6 +9,8 @@ pub table Kind | count: Int | least_food: Int | most_food: Int | springs: Int {
   light        | 24         | 1               | 4              | 5
   heavy        | 6          | 6               | 9              | 3
 }
+
+pub Kind is Json
 
 // A seed that has come to rest. Its parent is the id of a plant, and `fell` is a year. Its hue is
 // the color that its flower will have, in degrees.

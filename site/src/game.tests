@@ -1,0 +1,65 @@
+import test_tabs { css, wait }
+import ./playing { burst, close_up, color_at, open_game, open_saved }
+import ./rules/players { Player }
+
+with test_tabs
+
+test "a burst is saved at once, so a reload in midair doesn't take it back" {
+  set_time_limit(120s)
+  tab = open_game()
+  tab.click("Burst the seed head")
+  tab.reload()
+  expect tab.is_visible("Autumn of year 2, on mountain 1")
+  expect tab.texts(css(".census dd")) == ["12", "3", "+0.13 °C"]
+  expect tab.has_text(css(".report"), "Of 24 seeds last spring: 11 bloomed")
+}
+
+test "another tab's move replaces this one's, even in midair" {
+  set_time_limit(120s)
+  tab = open_game()
+  tab.click("Burst the seed head")
+  tab.store(:local, "journal", `{"mountain":8,"moves":[]}`)
+  wait(6s)
+  expect tab.is_visible("Autumn of year 1, on mountain 8")
+  burst(tab)
+  tab.reload()
+  expect tab.is_visible("Autumn of year 2, on mountain 8")
+  tab.store(:local, "journal", "nonsense")
+  tab.reload()
+  expect tab.is_visible("Autumn of year 1, on mountain 1")
+}
+
+test "with no flower left, the game goes on until the last sleeping seed dies" {
+  set_time_limit(120s)
+  whole = Player.contrary.record(1)
+  tab = open_saved(Journal { moves: whole.moves[..whole.moves.size - 1] })
+  expect tab.texts(css(".census dd"))[..2] == ["0", "6"]
+  expect not tab.is_visible("The last seed has died")
+  tab.click("Wait for spring")
+  tab.click("Skip ahead")
+  expect tab.is_visible("The last seed has died") and not tab.is_visible("Wait for spring")
+}
+
+test "a new meadow needs a valid number, can be called off, and gets its own land" {
+  set_time_limit(120s)
+  tab = open_game()
+  burst(tab)
+  tab.click("New meadow")
+  tab.type("Mountain number", "0")
+  expect tab.is_disabled("Plant")
+  tab.click("Cancel")
+  expect tab.is_visible("Autumn of year 2, on mountain 1")
+
+  tab.click("Burst the seed head")
+  tab.click("New meadow")
+  tab.type("Mountain number", "2")
+  tab.click("Plant")
+  wait(6s)
+  expect tab.is_visible("Autumn of year 1, on mountain 2")
+  expect tab.texts(css(".census dd")) == ["1", "0", "+0.00 °C"]
+
+  // On the first mountain, a tree shades this spot.
+  spot = Point(-175.0, 135.0)
+  expect [1, 2].map(number => Meadow(number).mountain.light(spot.spot())) == [:half_shade, :sun]
+  expect color_at(tab, close_up(Meadow(2)), spot).g > 145
+}
