@@ -1,3 +1,5 @@
+import ./atlas
+import ./chronicle { Chronicle }
 import ./controls { Controls }
 import ./game
 import ./new_meadow { NewMeadow }
@@ -15,8 +17,12 @@ view Page() {
         <p class="date">"Autumn of year {game.now.year}, on mountain {game.now.mountain.number}"</p>
       </header>
       <Census/>
-      if game.now.has_living_seed() { <Controls/> } else { <h2>"The last seed has died"</h2> }
-      <Report/>
+      if atlas.is_open {
+        <Chronicle on.retry={@is_planting = true}/>
+      } else {
+        <Controls/>
+        <Report/>
+      }
       <footer>
         <button class="ghost small" on.click={@is_planting = true}>"New meadow"</button>
       </footer>

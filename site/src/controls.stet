@@ -1,6 +1,6 @@
 // The controls for this autumn's throw.
-import icons { Icon }
 import ./game
+import ./picker { Picker }
 import ./rules/flight { Throw }
 import ./rules/seed { Conditions, Kind }
 import ./rules/spot { Point }
@@ -10,7 +10,11 @@ pub view Controls() {
   <section class="controls" aria-label="This autumn's throw">
     if game.head_root is some(root) {
       <fieldset disabled={not game.can_play}>
-        <HeadPicker root={root}/>
+        <Picker
+          title="Seed head at {words.meters(root.spot().height())}"
+          count={game.now.flowers().size}
+          on.step={game.pick_next(value)}
+        />
         <SeedPicker/>
         <Sliders/>
         <Outlook root={root}/>
@@ -29,30 +33,6 @@ pub view Controls() {
       }
     </button>
   </section>
-}
-
-view HeadPicker(root: Point) {
-  live is_alone = game.now.flowers().size < 2
-
-  <div class="picker">
-    <h2>"Seed head at {words.meters(root.spot().height())}"</h2>
-    <button
-      class="icon small"
-      aria-label="Previous flower"
-      disabled={@is_alone}
-      on.click={game.pick_next(-1)}
-    >
-      <Icon name={icons.chevron_left}/>
-    </button>
-    <button
-      class="icon small"
-      aria-label="Next flower"
-      disabled={@is_alone}
-      on.click={game.pick_next(1)}
-    >
-      <Icon name={icons.chevron_right}/>
-    </button>
-  </div>
 }
 
 view SeedPicker() {

@@ -66,11 +66,8 @@ pub fn pick_near(point: Point, reach: F64) -> Bool {
   true
 }
 
-// Picks the next flower to the east, or with a step of -1 to the west.
 pub fn pick_next(step: Int) {
-  in_line = @now.flowers().sorted_by(id => @now.plants[id].spot().x)
-  place = in_line.find(@head else return) else return
-  @head = in_line[(place + step).floor_mod(in_line.size)]
+  @head = @now.next_along(@now.flowers(), @head else return, step)
 }
 
 pub fn pass_year() {

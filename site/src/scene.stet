@@ -1,10 +1,12 @@
 // Puts one frame together from the state of the game.
 import browser
+import ./atlas
 import ./game
 import ./paint/aiming
 import ./paint/air
 import ./paint/brush { Brush }
 import ./paint/camera { Camera, Frame }
+import ./paint/family_map
 import ./paint/flowers
 import ./paint/land
 import ./paint/scenery
@@ -15,11 +17,15 @@ import ./paint/zones
 var heat_line = 0.0
 
 pub fn creep(share: F64) {
-  @heat_line += share * (F64(game.next_spring.heat_line()) - @heat_line)
+  shown = if atlas.is_open { game.now.weather(atlas.year) } else { game.next_spring }
+  @heat_line += share * (F64(shown.heat_line()) - @heat_line)
 }
 
 // Where the camera should be heading.
-pub fn best_view(frame: Frame) -> Camera { frame.close_up(game.now.extent(), game.next_spring) }
+pub fn best_view(frame: Frame) -> Camera {
+  if atlas.is_open { return frame.whole_mountain() }
+  frame.close_up(game.now.extent(), game.next_spring)
+}
 
 pub fn draw(brush: Brush, camera: Camera, ground: HTMLCanvasElement, seconds: F64) {
   land.draw(brush, camera, ground)
@@ -27,6 +33,16 @@ pub fn draw(brush: Brush, camera: Camera, ground: HTMLCanvasElement, seconds: F6
   zones.draw(brush, @heat_line)
   sky.draw_behind(brush, camera)
   scenery.draw(brush, game.now.mountain)
+  if atlas.is_open { draw_map(brush, camera) } else { draw_play(brush, camera, seconds) }
+}
+
+// While there's still a route to plan, the land has to show through.
+fn draw_map(brush: Brush, camera: Camera) {
+  family_map.draw_dusk(brush, camera, if atlas.is_final { 0.72 } else { 0.3 })
+  family_map.draw(brush, camera, game.now, atlas.family, atlas.traced)
+}
+
+fn draw_play(brush: Brush, camera: Camera, seconds: F64) {
   if game.passing is some(film) {
     progress = film.at(game.seconds_passed)
     film.draw(brush, progress, seconds)

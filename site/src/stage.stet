@@ -2,6 +2,7 @@
 import browser
 import icons { Icon }
 import extra/gestures
+import ./atlas
 import ./game
 import ./paint/brush { Brush }
 import ./paint/camera { Camera, Frame }
@@ -35,6 +36,10 @@ pub view Stage() {
     <div class="stage-buttons">
       if game.passing is not none {
         <button on.click={game.finish_year()}><Icon name={icons.skip_forward}/>"Skip ahead"</button>
+      } else if not atlas.is_open {
+        <button on.click={atlas.open()}><Icon name={icons.mountain_snow}/>"Map"</button>
+      } else if game.can_play {
+        <button on.click={atlas.close()}><Icon name={icons.flower}/>"Close the map"</button>
       }
     </div>
   </div>
@@ -49,15 +54,16 @@ view WindVane() {
 
 fn drag(motion: gestures.Motion) {
   seen = @lens else return
-  if game.can_play and motion.pointer_count == 1 {
+  if game.can_play and not atlas.is_open and motion.pointer_count == 1 {
     game.aim_at(seen.to_mountain(motion.x, motion.y))
   }
 }
 
 fn tap(x: F64, y: F64) {
   seen = @lens else return
-  if not game.can_play { return }
   point = seen.to_mountain(x, y)
+  if atlas.is_open { return atlas.trace_near(point, tap_reach / seen.scale) }
+  if not game.can_play { return }
   root = point.minus(Point(0.0, flowers.stem))
   if not game.pick_near(root, tap_reach / seen.scale) { game.aim_at(point) }
 }

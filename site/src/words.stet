@@ -1,5 +1,8 @@
 // The sentences and figures that the page shows.
 import ./rules/flight { Tilt }
+import ./rules/lineage { Family }
+import ./rules/meadow { Meadow }
+import ./rules/plant { Plant }
 import ./rules/mountain { Ground, Light }
 import ./rules/seed { Conditions, Kind, Lack }
 import ./rules/spot { Point }
@@ -86,4 +89,34 @@ table trouble(lack: Lack) -> Str {
   :warmth   => "the cold"
   :coolness => "the heat"
   :room     => "a lack of room"
+}
+
+pub fn headline(meadow: Meadow) -> Str {
+  if not meadow.has_living_seed() { return "The last seed has died" }
+  if meadow.arrival() is none { "The walk so far" } else { "The meadow has reached the summit" }
+}
+
+pub fn story(meadow: Meadow) -> Text {
+  if meadow.plants.size == 1 { return "Only the first flower has bloomed." }
+  family = Family(meadow, meadow.year)
+  who = family.flowers.size.with_noun("flower traces", "flowers trace")
+  tally = "{who} back to the first, out of {meadow.plants.size.with_commas()} that have bloomed."
+  if family.year == meadow.year {
+    tally
+  } else {
+    "Nothing has flowered since year {family.year}. From then, {tally}"
+  }
+}
+
+// Tells how a plant's seed came to be where it is.
+pub fn origin(meadow: Meadow, plant: Plant) -> Text {
+  seed = plant.seed else return "The first flower"
+  distance = seed.spot.point().distance(meadow.plants[seed.parent].spot().point())
+  journey = "A {seed.kind.name} seed went {distance.to_fixed(0)} m"
+  years_asleep = plant.first_year - seed.fell - 1
+  if years_asleep == 0 {
+    journey
+  } else {
+    "{journey}, and slept {years_asleep.with_noun("year", "years")}"
+  }
 }

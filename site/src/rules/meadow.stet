@@ -70,6 +70,13 @@ pub fn Meadow.nearest(self, ids: [Int], point: Point, reach: F64) -> Int? {
   if @plants[nearest].spot().point().distance(point) <= reach { nearest } else { none }
 }
 
+// The next of these plants to the east, or with a step of -1 to the west. It wraps round.
+pub fn Meadow.next_along(self, ids: [Int], from: Int, step: Int) -> Int? {
+  in_line = ids.sorted_by(id => @plants[id].spot().x)
+  place = try in_line.find(from)
+  in_line[(place + step).floor_mod(in_line.size)]
+}
+
 // Where the flowers are, or if there are none, where the seeds sleep.
 pub fn Meadow.extent(self) -> List<Point> {
   flowers = @flowers().map(id => @plants[id].spot().point())

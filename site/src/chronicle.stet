@@ -1,0 +1,52 @@
+// What the notebook shows beside the map.
+import icons { Icon }
+import ./atlas
+import ./game
+import ./picker { Picker }
+import ./words
+
+pub view Chronicle(on.retry) {
+  <section class="chronicle" aria-label="The map">
+    <hgroup role="status">
+      <h2 class="headline">{words.headline(game.now)}</h2>
+      <p class="story">{words.story(game.now)}</p>
+    </hgroup>
+    if game.now.has_living_seed() {
+      <button class="primary" on.click={atlas.close()}>"Keep sowing"</button>
+    } else {
+      <button class="primary" on.click={on.retry()}>"Try again"</button>
+    }
+    if game.now.year > 1 { <Timeline/> }
+    <Picker
+      title="One line, of {atlas.traced.size.with_noun("generation", "generations")}"
+      count={atlas.family.flowers.size}
+      on.step={atlas.trace_next(value)}
+    />
+    <ol class="forebears" tabindex="0" aria-label="This flower's line">
+      for id in atlas.traced {
+        plant = game.now.plants.get(id) else continue
+        <li style.border-color="hsl({plant.hue()} 75% 62%)">
+          <b>"Year {plant.first_year}, at {words.meters(plant.spot().height())}"</b>
+          <small>{words.origin(game.now, plant)}</small>
+        </li>
+      }
+    </ol>
+  </section>
+}
+
+view Timeline() {
+  <div class="timeline">
+    <b>"Year {atlas.year}"</b>
+    <input
+      type="range"
+      aria-label="Year"
+      min="1"
+      max={game.now.year}
+      value={atlas.year}
+      on.input={atlas.show_year(value)}
+    />
+    <button class="icon small" aria-label="Replay the climb" on.click={atlas.replay()}>
+      <Icon name={icons.play}/>
+    </button>
+  </div>
+}

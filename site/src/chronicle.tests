@@ -1,0 +1,61 @@
+import test_tabs { css, wait }
+import ./playing { burst, click_at, color_at, frame, is_near, open_saved }
+import ./rules/players { Player }
+
+with test_tabs
+
+test "reaching the summit opens the final map, and the game can still go on" {
+  set_time_limit(120s)
+  meadow = Player.careful.play(1)
+  tab = open_saved(Player.careful.record(1))
+  expect tab.is_visible("The meadow has reached the summit")
+  expect tab.has_text(css(".story"), "35 flowers trace back to the first, out of 275 that")
+  expect meadow.plants.count(plant => plant.last_year >= 20) == 35
+  tab.click("Keep sowing")
+  burst(tab)
+  expect tab.is_visible("Autumn of year 21, on mountain 1")
+    and tab.is_visible("Burst the seed head")
+}
+
+test "a click traces a flower through each of its forebears, in the list and on the map" {
+  set_time_limit(120s)
+  (meadow, camera) = (Player.careful.play(1), frame.whole_mountain())
+  tab = open_saved(Player.careful.record(1))
+  wait(3s)
+  var plant = meadow.plants[meadow.flowers().min_by(id => meadow.plants[id].spot().y) else 0]
+  click_at(tab, camera, plant.spot().point())
+  wait(500ms)
+  var rows: List<Text> = ["Year {plant.first_year}, at {plant.spot().height()} m"]
+  while plant.seed is some(seed) {
+    plant = meadow.plants[seed.parent]
+    rows.push("Year {plant.first_year}, at {plant.spot().height().with_commas()} m")
+    is_under_blossoms = plant.seed is none or plant.spot().height() > 900
+    expect is_under_blossoms or is_near(color_at(tab, camera, plant.spot().point()), 0xffffff)
+  }
+
+  expect rows.size > 10 and tab.texts(css(".forebears b")) == rows
+}
+
+test "choosing a year stops the replay there" {
+  set_time_limit(120s)
+  tab = open_saved(Player.careless.record(1))
+  expect tab.is_visible("The last seed has died") and not tab.is_visible("Keep sowing")
+  tab.type("Year", "1")
+  wait(1s)
+  expect tab.texts(css(".forebears b")) == ["Year 1, at 100 m"]
+  tab.click("Replay the climb")
+  wait(5s)
+  expect tab.texts(css(".timeline b")) == ["Year 17"]
+}
+
+test "a new meadow that's planted during the replay starts in play" {
+  set_time_limit(120s)
+  tab = open_saved(Player.careless.record(1))
+  tab.click("Next flower")
+  tab.click("Try again")
+  tab.click("Plant")
+  wait(1s)
+  burst(tab)
+  tab.click("Map")
+  expect tab.texts(css(".forebears b")) == ["Year 2, at 203 m", "Year 1, at 100 m"]
+}
