@@ -43,6 +43,19 @@
   color: white;
 }
 
+.hint {
+  position: absolute;
+  inset: auto 12px 12px;
+  width: fit-content;
+  margin: auto;
+  padding: 7px 16px;
+  border-radius: 99px;
+  background: #26332be6;
+  color: white;
+  text-align: center;
+  pointer-events: none;
+}
+
 .stage-buttons { position: absolute; inset: 12px 12px auto auto; display: flex; gap: 6px; }
 .stage-buttons button { border-radius: 99px; background: #fffcf2e8; }
 
@@ -116,10 +129,12 @@
 .forebears li { display: grid; margin: 0; padding: 3px 0 3px 12px; border-left: 5px solid; }
 
 @media (max-width: 720px) {
-  .game { grid-template: 54dvh minmax(0, 1fr) / minmax(0, 1fr); }
-  .notebook { padding: 14px; border-left: 0; }
+  .game { grid-template: 52dvh minmax(0, 1fr) / minmax(0, 1fr); }
+  .notebook { gap: 10px; padding: 10px 14px; border-left: 0; }
+  .notebook h1 { font-size: 1.1rem; }
   .sliders { grid-template-columns: 1fr 1fr; gap: 16px; }
 
   /* What a turn needs comes first, so that it takes no scrolling. */
+  .notebook header { order: -2; }
   .notebook section, .go, .kinds { order: -1; }
 }

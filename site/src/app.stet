@@ -43,8 +43,7 @@ view Report() {
   <p class="report" role="status">
     if game.now.year == 1 {
       "The mountain is warming, and these flowers can move only as seeds. "
-      <b>"Drag on the slope to aim"</b>
-      ", and lead them to the summit."
+      "Keep them between the heat and the snow, one throw a year, all the way to the summit."
     } else {
       {words.report(game.last_fates)}
     }

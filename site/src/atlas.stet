@@ -8,8 +8,9 @@ var chosen_year: Int? = none
 var chosen_flower: Int? = none
 
 // The final map is for the year that the meadow arrives, or dies out.
-pub live is_final = game.now.arrival() == game.now.year or not game.now.has_living_seed()
+live is_final = game.now.arrival() == game.now.year or not game.now.has_living_seed()
 pub live is_open = @is_wanted or not game.now.has_living_seed()
+pub live is_night = @is_open and @is_final
 pub live year = min(@chosen_year else game.now.year, game.now.year)
 pub live family = Family(game.now, @year)
 

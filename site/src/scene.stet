@@ -30,7 +30,7 @@ pub fn best_view(frame: Frame) -> Camera {
 pub fn draw(brush: Brush, camera: Camera, ground: HTMLCanvasElement, seconds: F64) {
   land.draw(brush, camera, ground)
   brush.look_through(camera)
-  zones.draw(brush, @heat_line)
+  brush.faded(if atlas.is_night { 0.3 } else { 1.0 }, () => zones.draw(brush, @heat_line))
   sky.draw_behind(brush, camera)
   scenery.draw(brush, game.now.mountain)
   if atlas.is_open { draw_map(brush, camera) } else { draw_play(brush, camera, seconds) }
@@ -38,7 +38,8 @@ pub fn draw(brush: Brush, camera: Camera, ground: HTMLCanvasElement, seconds: F6
 
 // While there's still a route to plan, the land has to show through.
 fn draw_map(brush: Brush, camera: Camera) {
-  family_map.draw_dusk(brush, camera, if atlas.is_final { 0.72 } else { 0.3 })
+  family_map.draw_dusk(brush, camera, if atlas.is_night { 0.68 } else { 0.3 })
+  if atlas.is_night { sky.draw_stars(brush, camera, game.now.mountain) }
   family_map.draw(brush, camera, game.now, atlas.family, atlas.traced)
 }
 
@@ -48,8 +49,9 @@ fn draw_play(brush: Brush, camera: Camera, seconds: F64) {
     film.draw(brush, progress, seconds)
     air.draw_snow(brush, camera.frame, progress.snow(), seconds)
   } else {
-    draw_autumn(brush, seconds)
     zones.draw_labels(brush, camera, @heat_line)
+    brush.look_through(camera)
+    draw_autumn(brush, seconds)
   }
 
   air.draw_wind(brush, camera.frame, game.weather.wind, seconds)

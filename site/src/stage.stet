@@ -32,7 +32,10 @@ pub view Stage() {
       on.pointerup={if @pointers.lift(event) { tap(event.x, event.y) }}
       on.pointercancel={@pointers.cancel(event)}
     ></canvas>
-    <WindVane/>
+    if not atlas.is_open { <WindVane/> }
+    if game.now.year == 1 and game.can_play and not atlas.is_open {
+      <p class="hint">"Drag on the slope to aim, then burst the seed head."</p>
+    }
     <div class="stage-buttons">
       if game.passing is not none {
         <button on.click={game.finish_year()}><Icon name={icons.skip_forward}/>"Skip ahead"</button>

@@ -1,9 +1,12 @@
 // What lies behind the mountain. It's slid under what's already drawn, so the nearest goes first.
 import browser
-import ../rules/mountain { valley_floor }
+import random
+import ../rules/mountain { Mountain, valley_floor }
 import ../rules/spot { Point }
 import ./brush { Brush }
 import ./camera { Camera }
+
+const sun = Point(-370.0, 1090.0)
 
 pub fn draw_behind(brush: Brush, camera: Camera) {
   (from, to) =
@@ -15,7 +18,6 @@ pub fn draw_behind(brush: Brush, camera: Camera) {
     brush.fill(color, () => brush.line(far_range(from, to, height)))
   }
 
-  sun = Point(-370.0, 1090.0)
   brush.disc("#fffaf0", sun, 34.0)
   for radius in [50.0, 76.0, 116.0] { brush.disc("#fff3d630", sun, radius) }
   air = pen.create_linear_gradient(0, 600, 0, 1400)
@@ -25,6 +27,19 @@ pub fn draw_behind(brush: Brush, camera: Camera) {
   pen.fill_style = air
   pen.fill_rect(from.x, from.y, to.x - from.x, to.y - from.y)
   pen.global_composite_operation = :source_over
+}
+
+// On the final map it's night, and the sun stands in for the moon.
+pub fn draw_stars(brush: Brush, camera: Camera, mountain: Mountain) {
+  brush.look_through(camera)
+  brush.disc("#f3eedb", sun, 34.0)
+  var dice = random.new(mountain.number)
+  for _ in 0..260 {
+    star = Point(3000.0 * dice.float() - 1500.0, 930.0 + 600.0 * dice.float())
+    if star.y > mountain.skyline(star.x) + 12.0 {
+      brush.disc("#fffbe8c0", star, 0.7 + 1.4 * dice.float())
+    }
+  }
 }
 
 fn far_range(from: Point, to: Point, height: F64) -> List<Point> {

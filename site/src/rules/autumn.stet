@@ -14,7 +14,7 @@ const gustiness = 0.35
 const seeds_dropped = 2
 
 // A flower's color is within this many degrees of its parent's.
-const hue_drift = 16
+const hue_drift = 24
 
 // The head is the id of the plant to burst.
 pub data Aim { head: Int, throw: Throw }
