@@ -123,7 +123,7 @@
 .notebook .headline { color: var(--primary-text); font: 700 1.3rem/1.2 var(--font-heading); }
 .notebook .story { margin-top: 4px; color: inherit; font: 1rem/1.4 var(--font-heading); }
 
-.timeline { display: grid; grid-template-columns: 4em 1fr auto; align-items: center; gap: 8px; }
+.timeline { display: grid; grid-template-columns: 4em minmax(0, 1fr) auto auto; align-items: center; gap: 8px; }
 
 .forebears { flex: 1 0 8rem; margin: 0; padding: 0; overflow-y: auto; list-style: none; contain: size; }
 .forebears li { display: grid; margin: 0; padding: 3px 0 3px 12px; border-left: 5px solid; }

@@ -1,11 +1,15 @@
 // The state of the map: whether it's open, which year it shows, and whose line is traced.
 import ./game
+import ./paint/camera { Camera, Frame }
 import ./rules/lineage { Family }
 import ./rules/spot { Point }
 
 var is_wanted = false
 var chosen_year: Int? = none
 var chosen_flower: Int? = none
+
+// This is none while the whole mountain is in view.
+pub var zoomed: Camera? = none
 
 // The final map is for the year that the meadow arrives, or dies out.
 live is_final = game.now.arrival() == game.now.year or not game.now.has_living_seed()
@@ -35,7 +39,7 @@ pub fn open() { @is_wanted = true }
 
 pub fn close() {
   replay.stop()
-  (@is_wanted, @chosen_year, @chosen_flower) = (false, none, none)
+  (@is_wanted, @chosen_year, @chosen_flower, @zoomed) = (false, none, none, none)
 }
 
 pub action replay() {
@@ -60,4 +64,11 @@ pub fn trace_near(point: Point, reach: F64) {
 
 pub fn trace_next(step: Int) {
   @chosen_flower = game.now.next_along(@family.flowers, @traced[0], step)
+}
+
+pub fn view_in(frame: Frame) -> Camera { Camera { ..(@zoomed else frame.whole_mountain()), frame } }
+
+pub fn move(frame: Frame, pixel: Point, shift: Point, factor: F64) {
+  moved = view_in(frame).moved(pixel, shift, factor)
+  @zoomed = if moved == frame.whole_mountain() { none } else { moved }
 }

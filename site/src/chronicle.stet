@@ -1,4 +1,5 @@
 // What the notebook shows beside the map.
+import browser
 import icons { Icon }
 import ./atlas
 import ./game
@@ -48,5 +49,14 @@ view Timeline() {
     <button class="icon small" aria-label="Replay the climb" on.click={atlas.replay()}>
       <Icon name={icons.play}/>
     </button>
+    <button class="icon small" aria-label="Save a picture" on.click={await save_picture()}>
+      <Icon name={icons.image_down}/>
+    </button>
   </div>
+}
+
+fn save_picture() {
+  canvas = document.element("canvas")
+  png = (await canvas.blob("image/png")) else return
+  Files.download(File([png], "meadow-{game.now.mountain.number}.png"))
 }

@@ -1,6 +1,8 @@
 import test_tabs { css, wait }
-import ./playing { burst, click_at, color_at, frame, is_near, open_saved }
+import ./playing { burst, click_at, color_at, frame, is_near, open_saved, point_at, settle }
 import ./rules/players { Player }
+import ./rules/journal { Journal }
+import ./rules/spot { Point }
 
 with test_tabs
 
@@ -58,4 +60,25 @@ test "a new meadow that's planted during the replay starts in play" {
   burst(tab)
   tab.click("Map")
   expect tab.texts(css(".forebears b")) == ["Year 2, at 203 m", "Year 1, at 100 m"]
+}
+
+test "the map can be zoomed, dragged and saved, and none of that changes the aim" {
+  set_time_limit(120s)
+  tab = open_saved(Journal { moves: [playing.opening] })
+  tab.click("Map")
+  tab.click("Zoom in")
+  settle()
+  (whole, meadow) = (frame.whole_mountain(), Journal { moves: [playing.opening] }.replay().meadow)
+  top = meadow.plants[meadow.highest_flower() else 0].spot().point()
+  point_at(tab, whole, top)
+  tab.pointer_down()
+  point_at(tab, whole, Point(200.0, 700.0))
+  tab.pointer_up()
+  wait(500ms)
+  expect is_near(color_at(tab, whole, Point(200.0, 700.0)), 0xfff3b8)
+
+  tab.click("Save a picture")
+  expect test_tabs.becomes_true(5s, () => tab.downloads().size == 1)
+  tab.click("Close the map")
+  expect tab.texts(css(".sliders b")) == ["straight uphill", "50%"]
 }

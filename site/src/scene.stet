@@ -23,7 +23,7 @@ pub fn creep(share: F64) {
 
 // Where the camera should be heading.
 pub fn best_view(frame: Frame) -> Camera {
-  if atlas.is_open { return frame.whole_mountain() }
+  if atlas.is_open { return atlas.view_in(frame) }
   frame.close_up(game.now.extent(), game.next_spring)
 }
 

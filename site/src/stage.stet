@@ -2,10 +2,11 @@
 import browser
 import icons { Icon }
 import extra/gestures
+import extra/zoomable/buttons
 import ./atlas
 import ./game
 import ./paint/brush { Brush }
-import ./paint/camera { Camera, Frame }
+import ./paint/camera { Camera, Frame, closest_scale }
 import ./paint/flowers
 import ./paint/land
 import ./rules/spot { Point }
@@ -31,7 +32,15 @@ pub view Stage() {
       on.pointermove={if @pointers.move(event) is some(motion) { drag(motion) }}
       on.pointerup={if @pointers.lift(event) { tap(event.x, event.y) }}
       on.pointercancel={@pointers.cancel(event)}
+      on.wheel={turn_wheel(event)}
     ></canvas>
+    if atlas.is_open {
+      <buttons.Buttons
+        can_zoom_in={(atlas.zoomed?.scale else 0.0) < closest_scale}
+        can_zoom_out={atlas.zoomed is not none}
+        on.zoom={zoom(value)}
+      />
+    }
     if not atlas.is_open { <WindVane/> }
     if game.now.year == 1 and game.can_play and not atlas.is_open {
       <p class="hint">"Drag on the slope to aim, then burst the seed head."</p>
@@ -57,9 +66,30 @@ view WindVane() {
 
 fn drag(motion: gestures.Motion) {
   seen = @lens else return
-  if game.can_play and not atlas.is_open and motion.pointer_count == 1 {
+  if atlas.is_open { return move_map(motion) }
+  if game.can_play and motion.pointer_count == 1 {
     game.aim_at(seen.to_mountain(motion.x, motion.y))
   }
+}
+
+fn turn_wheel(event: PointerEvent) {
+  if not atlas.is_open { return }
+  event.prevent_default()
+  move_map(gestures.wheel(event, always_zooms: true))
+}
+
+// The map has to keep up with a finger, so the camera doesn't glide.
+fn move_map(motion: gestures.Motion) {
+  frame = @lens?.frame else return
+  atlas.move(frame, Point(motion.x, motion.y), Point(motion.dx, motion.dy), motion.scale)
+  @lens = atlas.view_in(frame)
+}
+
+// The buttons zoom about the flower that's being traced.
+fn zoom(factor: F64) {
+  frame = @lens?.frame else return
+  pixel = atlas.view_in(frame).to_screen(game.now.plants[atlas.traced[0]].spot().point())
+  atlas.move(frame, pixel, Point(0.0, 0.0), factor)
 }
 
 fn tap(x: F64, y: F64) {

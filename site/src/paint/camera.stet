@@ -3,6 +3,8 @@ import ../rules/climate { Weather }
 import ../rules/mountain { peak }
 import ../rules/spot { Point }
 
+pub const closest_scale = 3.0
+
 // The canvas's size in CSS pixels.
 pub data Frame { width: F64, height: F64 }
 
@@ -22,6 +24,17 @@ pub fn Camera.to_mountain(self, x: F64, y: F64) -> Point {
 pub fn Camera.blend(self, other: Camera, share: F64) -> Camera {
   meters_a_pixel = (1.0 - share) / @scale + share / other.scale
   Camera { ..other, center: @center.blend(other.center, share), scale: 1.0 / meters_a_pixel }
+}
+
+// Slides what's under a pixel along by `shift`, and magnifies it. The mountain can't be lost.
+pub fn Camera.moved(self, pixel: Point, shift: Point, factor: F64) -> Camera {
+  whole = @frame.whole_mountain()
+  scale = min(@scale * factor, closest_scale)
+  if scale <= whole.scale { return whole }
+  held = @to_mountain(pixel.x - shift.x, pixel.y - shift.y)
+  slipped = Camera { ..self, scale }.to_mountain(pixel.x, pixel.y)
+  center = @center.plus(held.minus(slipped))
+  Camera { ..self, scale, center: Point(center.x.clamp(-700.0, 700.0), center.y.clamp(0.0, peak)) }
 }
 
 pub fn Frame.whole_mountain(self) -> Camera { @fit(Point(0.0, peak / 2.0), 1000.0, peak + 150.0) }

@@ -13,3 +13,10 @@ test "a close-up leaves nothing out" (places: List<(i8, u8)>, year: u8) {
     expect 0.0 < pixel.x < 800.0 and 0.0 < pixel.y < 600.0
   }
 }
+
+test "zooming keeps the point under the pointer, and stops at the whole mountain" {
+  (whole, pixel, still) = (frame.whole_mountain(), Point(450.0, 100.0), Point(0.0, 0.0))
+  closer = whole.moved(pixel, still, 2.0)
+  expect closer.to_screen(whole.to_mountain(450.0, 100.0)).distance(pixel) < 0.001
+  expect closer.scale == 2.0 * whole.scale and closer.moved(pixel, still, 0.1) == whole
+}
