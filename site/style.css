@@ -128,6 +128,12 @@
 .forebears { flex: 1 0 8rem; margin: 0; padding: 0; overflow-y: auto; list-style: none; contain: size; }
 .forebears li { display: grid; margin: 0; padding: 3px 0 3px 12px; border-left: 5px solid; }
 
+.guide { width: min(38rem, 100vw - 2rem); max-width: none; }
+.guide header { display: flex; align-items: center; justify-content: space-between; }
+.guide p { color: var(--ink); }
+.legend { display: grid; grid-template-columns: repeat(auto-fill, minmax(9rem, 1fr)); gap: 10px; padding: 0; }
+.legend li { display: grid; margin: 0; padding-left: 8px; border-left: 28px solid; }
+
 @media (max-width: 720px) {
   .game { grid-template: 52dvh minmax(0, 1fr) / minmax(0, 1fr); }
   .notebook { gap: 10px; padding: 10px 14px; border-left: 0; }

@@ -2,14 +2,17 @@ import ./atlas
 import ./chronicle { Chronicle }
 import ./controls { Controls }
 import ./game
+import ./guide { Guide }
+import ./keys
 import ./new_meadow { NewMeadow }
 import ./stage { Stage }
 import ./words
 
 var is_planting = false
+var is_reading = false
 
 view Page() {
-  <main class="game light">
+  <main class="game light" on.keydown={keys.press(event)}>
     <Stage/>
     <div class="notebook">
       <header>
@@ -24,9 +27,11 @@ view Page() {
         <Report/>
       }
       <footer>
+        <button class="ghost small" on.click={@is_reading = true}>"How to play"</button>
         <button class="ghost small" on.click={@is_planting = true}>"New meadow"</button>
       </footer>
     </div>
+    if @is_reading { <Guide on.close={@is_reading = false}/> }
     if @is_planting { <NewMeadow on.close={@is_planting = false}/> }
   </main>
 }

@@ -51,7 +51,8 @@ view SeedPicker() {
 }
 
 view Sliders() {
-  <div class="sliders">
+  // A slider that has the focus keeps the arrow keys for itself.
+  <div class="sliders" on.keydown={if event.key.starts_with("Arrow") { event.stop_propagation() }}>
     <label>
       <span>"Tilt" <b class="tilt">{words.tilt(game.throw.tilt)}</b></span>
       <input

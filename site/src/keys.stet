@@ -1,0 +1,50 @@
+// Playing by keyboard.
+import widgets/shortcuts { Command }
+import ./atlas
+import ./game
+import ./rules/flight { Throw }
+
+pub type Action = tilt(Int) | strengthen(Int) | swap_seeds | pick(Int) | burst | skip | map
+
+pub const commands: List<Command<Action>> = [
+  Command { id: :tilt(-5), label: "Tilt left", keys: "left" },
+  Command { id: :tilt(5), label: "Tilt right", keys: "right" },
+  Command { id: :strengthen(5), label: "Stronger burst", keys: "up" },
+  Command { id: :strengthen(-5), label: "Gentler burst", keys: "down" },
+  Command { id: :swap_seeds, label: "Light or heavy seeds", keys: "s" },
+  Command { id: :pick(-1), label: "Previous flower", keys: "p" },
+  Command { id: :pick(1), label: "Next flower", keys: "n" },
+  Command { id: :burst, label: "Burst", keys: "b" },
+  Command { id: :skip, label: "Skip ahead", keys: "escape" },
+  Command { id: :map, label: "Open or close the map", keys: "m" },
+]
+
+var listener = shortcuts.Listener()
+
+pub fn press(event: KeyEvent) {
+  usable = commands.filter(command => applies(command.id))
+  if @listener.press(event, usable) is some(chosen) { perform(chosen) }
+}
+
+fn applies(chosen: Action) -> Bool {
+  match chosen {
+    :skip => game.passing is not none
+    :map | :pick(_) => game.passing is none
+    else => game.can_play and not atlas.is_open
+  }
+}
+
+fn perform(chosen: Action) {
+  throw = game.throw
+  match chosen {
+    :tilt(step) => game.set_throw(Throw { ..throw, tilt: (throw.tilt + step).clamp(-180, 180) })
+    :strengthen(step) =>
+      game.set_throw(Throw { ..throw, burst: (throw.burst + step).clamp(10, 100) })
+    :swap_seeds =>
+      game.set_throw(Throw { ..throw, kind: if throw.kind == :light { :heavy } else { :light } })
+    :pick(step) => if atlas.is_open { atlas.trace_next(step) } else { game.pick_next(step) }
+    :burst => game.pass_year()
+    :skip => game.finish_year()
+    :map => if atlas.is_open { atlas.close() } else { atlas.open() }
+  }
+}
