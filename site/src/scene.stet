@@ -4,12 +4,11 @@ import ./atlas
 import ./game
 import ./paint/aiming
 import ./paint/air
+import ./paint/backdrop { Backdrop, Setting }
 import ./paint/brush { Brush }
 import ./paint/camera { Camera, Frame }
 import ./paint/family_map
 import ./paint/flowers
-import ./paint/land
-import ./paint/scenery
 import ./paint/sky
 import ./paint/zones
 
@@ -18,7 +17,9 @@ var heat_line = 0.0
 
 pub fn creep(share: F64) {
   shown = if atlas.is_open { game.now.weather(atlas.year) } else { game.next_spring }
-  @heat_line += share * (F64(shown.heat_line()) - @heat_line)
+  goal = F64(shown.heat_line())
+  @heat_line += share * (goal - @heat_line)
+  if @heat_line.is_near(goal, 0.3) { @heat_line = goal }
 }
 
 // Where the camera should be heading.
@@ -27,12 +28,16 @@ pub fn best_view(frame: Frame) -> Camera {
   frame.close_up(game.now.extent(), game.next_spring)
 }
 
-pub fn draw(brush: Brush, camera: Camera, ground: HTMLCanvasElement, seconds: F64) {
-  land.draw(brush, camera, ground)
+pub fn draw(brush: Brush, camera: Camera, edit behind: Backdrop, seconds: F64) {
+  setting = Setting {
+    camera,
+    density: brush.density,
+    heat_line: @heat_line,
+    is_night: atlas.is_night,
+  }
+
+  behind.draw(brush, setting)
   brush.look_through(camera)
-  brush.faded(if atlas.is_night { 0.3 } else { 1.0 }, () => zones.draw(brush, @heat_line))
-  sky.draw_behind(brush, camera)
-  scenery.draw(brush, game.now.mountain)
   if atlas.is_open { draw_map(brush, camera) } else { draw_play(brush, camera, seconds) }
 }
 

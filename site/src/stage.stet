@@ -5,10 +5,10 @@ import extra/gestures
 import extra/zoomable/buttons
 import ./atlas
 import ./game
+import ./paint/backdrop { Backdrop }
 import ./paint/brush { Brush }
 import ./paint/camera { Camera, Frame, closest_scale }
 import ./paint/flowers
-import ./paint/land
 import ./rules/spot { Point }
 import ./scene
 import ./words
@@ -103,7 +103,7 @@ fn tap(x: F64, y: F64) {
 
 fn animate(canvas: HTMLCanvasElement) {
   pen = canvas.get_context("2d") else return
-  ground = land.paint(game.now.mountain)
+  var behind = Backdrop(game.now.mountain)
   @lens = none
   @pointers = gestures.Pointers.new()
   var last_frame = await Window.next_frame()
@@ -117,7 +117,7 @@ fn animate(canvas: HTMLCanvasElement) {
     share = 1.0 - (-3.0 * elapsed).exp()
     game.advance(elapsed)
     scene.creep(share)
-    scene.draw(brush, glide(wipe(canvas, brush), share), ground, time / 1000.0)
+    scene.draw(brush, glide(size_of(canvas), share), edit behind, time / 1000.0)
   }
 }
 
@@ -129,17 +129,6 @@ fn glide(frame: Frame, share: F64) -> Camera {
   moved
 }
 
-// Clears the canvas, gives it as many pixels as it has on the screen, and returns its size.
-fn wipe(canvas: HTMLCanvasElement, brush: Brush) -> Frame {
-  frame = Frame {
-    width: F64(max(canvas.client_width, 1)),
-    height: F64(max(canvas.client_height, 1)),
-  }
-
-  pixels = Point(frame.width, frame.height).times(brush.density).spot()
-  if canvas.width != pixels.x { canvas.width = pixels.x }
-  if canvas.height != pixels.y { canvas.height = pixels.y }
-  brush.look_at_screen()
-  brush.pen.clear_rect(0, 0, frame.width + 1.0, frame.height + 1.0)
-  frame
+fn size_of(canvas: HTMLCanvasElement) -> Frame {
+  Frame { width: F64(max(canvas.client_width, 2)), height: F64(max(canvas.client_height, 2)) }
 }

@@ -2,10 +2,20 @@
 import browser
 import math { tau }
 import ../rules/spot { Point }
-import ./camera { Camera }
+import ./camera { Camera, Frame }
 
 // The density is how many of the canvas's pixels there are across a CSS pixel.
 pub data Brush { pen: CanvasRenderingContext2D, density: F64 = 1.0 }
+
+// Clears the canvas, and gives it enough pixels to fill the frame.
+pub fn Brush.wipe(self, frame: Frame) {
+  canvas = @pen.canvas
+  pixels = Point(frame.width, frame.height).times(@density).spot()
+  if canvas.width != pixels.x { canvas.width = pixels.x }
+  if canvas.height != pixels.y { canvas.height = pixels.y }
+  @pen.reset_transform()
+  @pen.clear_rect(0, 0, pixels.x, pixels.y)
+}
 
 pub fn Brush.look_through(self, camera: Camera) {
   origin = camera.to_screen(Point(0.0, 0.0)).times(@density)

@@ -20,8 +20,11 @@ pub fn Camera.to_mountain(self, x: F64, y: F64) -> Point {
   @center.plus(Point(x - @frame.width / 2.0, @frame.height / 2.0 - y).times(1.0 / @scale))
 }
 
-// The camera that has moved this share of the way to the other.
+// The camera that has moved this share of the way to the other. Once it's near, it comes to rest.
 pub fn Camera.blend(self, other: Camera, share: F64) -> Camera {
+  is_nearly_there =
+    @center.distance(other.center) < 0.3 and (@scale / other.scale).is_near(1.0, 0.001)
+  if is_nearly_there { return other }
   meters_a_pixel = (1.0 - share) / @scale + share / other.scale
   Camera { ..other, center: @center.blend(other.center, share), scale: 1.0 / meters_a_pixel }
 }

@@ -1,0 +1,41 @@
+// Everything behind the flowers. It's most of a frame's work, so it's kept on a sheet of its own,
+// which is only painted again when the setting changes.
+import browser
+import ../rules/mountain { Mountain }
+import ./brush { Brush }
+import ./camera { Camera }
+import ./land
+import ./scenery
+import ./sky
+import ./zones
+
+pub data Setting { camera: Camera, density: F64, heat_line: F64, is_night: Bool }
+
+pub type Backdrop {
+  mountain: Mountain,
+  ground: HTMLCanvasElement,
+  sheet: HTMLCanvasElement,
+  painted: Setting? = none,
+}
+
+pub fn Backdrop.new(mountain: Mountain) -> Backdrop {
+  Backdrop { mountain, ground: land.paint(mountain), sheet: document.create_element("canvas") }
+}
+
+pub fn Backdrop.draw(edit self, brush: Brush, setting: Setting) {
+  if @painted != setting { @paint(setting) }
+  brush.wipe(setting.camera.frame)
+  brush.pen.reset_transform()
+  brush.pen.draw_image(@sheet, 0, 0)
+}
+
+fn Backdrop.paint(edit self, setting: Setting) {
+  brush = Brush { pen: @sheet.get_context("2d") else return, density: setting.density }
+  brush.wipe(setting.camera.frame)
+  land.draw(brush, setting.camera, @ground)
+  brush.look_through(setting.camera)
+  brush.faded(if setting.is_night { 0.3 } else { 1.0 }, () => zones.draw(brush, setting.heat_line))
+  sky.draw_behind(brush, setting.camera)
+  scenery.draw(brush, @mountain)
+  @painted = setting
+}
