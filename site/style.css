@@ -138,6 +138,7 @@
   .game { grid-template: 52dvh minmax(0, 1fr) / minmax(0, 1fr); }
   .notebook { gap: 10px; padding: 10px 14px; border-left: 0; }
   .notebook h1 { font-size: 1.1rem; }
+  .hint { inset: auto 0 0; width: auto; padding: 4px; border-radius: 0; }
   .sliders { grid-template-columns: 1fr 1fr; gap: 16px; }
 
   /* What a turn needs comes first, so that it takes no scrolling. */

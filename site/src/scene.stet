@@ -25,7 +25,8 @@ pub fn creep(share: F64) {
 // Where the camera should be heading.
 pub fn best_view(frame: Frame) -> Camera {
   if atlas.is_open { return atlas.view_in(frame) }
-  frame.close_up(game.now.extent(), game.next_spring)
+  landings = game.passing.map(film => film.turn.flights.map(flight => flight.seed.spot.point()))
+  frame.close_up(game.now.extent() + (landings else []), game.next_spring)
 }
 
 pub fn draw(brush: Brush, camera: Camera, edit behind: Backdrop, seconds: F64) {

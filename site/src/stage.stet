@@ -114,10 +114,18 @@ fn animate(canvas: HTMLCanvasElement) {
     elapsed = min(time - last_frame, 500.0) / 1000.0
     last_frame = time
     brush = Brush { pen, density: min(window.device_pixel_ratio, 2.0) }
-    share = 1.0 - (-3.0 * elapsed).exp()
+
+    // For someone who asks for less motion, the camera cuts and nothing sways or drifts.
+    is_still = Window.matches_media("(prefers-reduced-motion: reduce)")
+    (share, seconds) = if is_still {
+      (1.0, 0.0)
+    } else {
+      (1.0 - (-3.0 * elapsed).exp(), time / 1000.0)
+    }
+
     game.advance(elapsed)
     scene.creep(share)
-    scene.draw(brush, glide(size_of(canvas), share), edit behind, time / 1000.0)
+    scene.draw(brush, glide(size_of(canvas), share), edit behind, seconds)
   }
 }
 

@@ -104,7 +104,7 @@ pub fn story(meadow: Meadow) -> Text {
   if family.year == meadow.year {
     tally
   } else {
-    "Nothing has flowered since year {family.year}. From then, {tally}"
+    "The meadow last flowered in year {family.year}. From that year, {tally}"
   }
 }
 

@@ -1,0 +1,68 @@
+import test_tabs { css, wait }
+import ./playing { close_up, color_at, frame, is_near, open_game, open_saved }
+import ./rules/journal { Journal }
+import ./rules/mountain { Ground, Mountain }
+import ./rules/players { Player }
+
+with test_tabs
+
+// Finds a place in this band with the same sunny ground all round it, and no tree in front.
+fn patch_of(ground: Ground, slope: Mountain, lowest: Int) -> Point? {
+  for y in lowest + 30..lowest + 190 by 10 {
+    for x in -150..150 by 10 {
+      middle = Point(F64(x), F64(y))
+      around = List.filled_by(8, i => middle.plus(Point.toward(45.0 * F64(i), 6.0)).spot())
+      is_open = not slope.trees.any(tree => tree.covers(middle, scale: 2.4))
+      if is_open and around.all(near => slope.ground(near) == ground) { return middle }
+    }
+  }
+
+  none
+}
+
+test "the land is painted as the rules have it, in the guide's colors" {
+  set_time_limit(120s)
+  saved = Journal { moves: Player.careful.record(1).moves[..12] }
+  (tab, meadow) = (open_saved(saved), saved.replay().meadow)
+  tab.type("Burst", "10")
+  wait(500ms)
+  colors = [
+    (Ground.deep_soil, 0x74a851),
+    (Ground.thin_soil, 0xb4b27a),
+    (Ground.scree, 0x9d9a94),
+    (Ground.water, 0x4a9abb),
+  ]
+  for (ground, color) in colors {
+    patch = patch_of(ground, meadow.mountain, meadow.weather(14).heat_line()) else panic("no patch")
+    expect is_near(color_at(tab, close_up(meadow), patch), color)
+  }
+}
+
+test "with reduced motion, the camera cuts straight to the map" {
+  set_time_limit(120s)
+  tab = open_game()
+  tab.set_reduced_motion(true)
+  tab.click("Map")
+  wait(500ms)
+  expect is_near(color_at(tab, frame.whole_mountain(), Point(0.0, 100.0)), 0xfff3b8)
+}
+
+test "on a phone, a finger aims and the button is in view" {
+  set_time_limit(120s)
+  tab = open_game()
+  tab.resize(390, 700)
+  wait(2s)
+  expect not tab.overflows_horizontally(css("html"))
+    and not tab.overflows_horizontally(css(".notebook"))
+  expect tab.bounding_box("Burst the seed head").y < 600.0
+  tab.finger_down(css("canvas"), 100.0, 200.0)
+  tab.finger_move(css("canvas"), 195.0, 2.0)
+  tab.finger_up()
+  expect tab.texts(css(".sliders b")) == ["straight uphill", "100%"]
+}
+
+test "nothing that's clicked at random breaks the page" {
+  set_time_limit(180s)
+  tab = open_saved(Player.careful.record(2))
+  tab.run_random_steps(25)
+}
