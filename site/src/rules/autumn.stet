@@ -33,6 +33,10 @@ pub fn scatter(
   year: Int,
 ) -> List<Flight> {
   claim every flight in result { ripe.has(flight.seed.parent) and flight.seed.fell == year }
+  claim every flight in result {
+    0 <= flight.seed.parent < plants.size
+      and identical(flight.path[0].point, plants[flight.seed.parent].spot().point())
+  }
 
   var dice = random.stream(mountain.number, 2 * year + 1)
   forecast = Weather(mountain.number, year).wind

@@ -13,6 +13,8 @@ pub data Spot { x: Int, y: Int }
 pub fn Spot.height(self) -> Int { @y - @x * @x / bulge }
 
 pub fn Spot.crowds(self, other: Spot) -> Bool {
+  claim result == ((@x - other.x) * (@x - other.x) + (@y - other.y) * (@y - other.y) < 13 * 13)
+
   (across, up) = ((@x - other.x).abs(), (@y - other.y).abs())
   across * across + up * up < elbow_room * elbow_room
 }

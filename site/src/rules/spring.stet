@@ -46,6 +46,13 @@ pub fn decide(seeds: [Seed], standing: [Spot], mountain: Mountain, weather: Weat
 
   claim winners_are_best_fed(seeds, result) and losers_had_a_rival(seeds, result)
 
+  // A seed on dry land never dies before its springs are used up.
+  claim every i in 0..seeds.size {
+    if result[i] is :dies(lack) {
+      lack == :land or weather.year - seeds[i].fell >= seeds[i].kind.springs
+    }
+  }
+
   lacks = seeds.map(seed => lack_of(seed, standing, mountain, weather))
   List.filled_by(seeds.size, i => fate_of(i, seeds, lacks, weather.year))
 }
