@@ -1,5 +1,6 @@
-import test_tabs { css, wait }
+import test_tabs { TestColor, becomes_true, css, wait }
 import ./playing { burst, click_at, color_at, frame, is_near, open_saved, point_at, settle }
+import ./rules/lineage
 import ./rules/players { Player }
 import ./rules/journal { Journal }
 import ./rules/spot { Point }
@@ -78,7 +79,35 @@ test "the map can be zoomed, dragged and saved, and none of that changes the aim
   expect is_near(color_at(tab, whole, Point(200.0, 700.0)), 0xfff3b8)
 
   tab.click("Save a picture")
-  expect test_tabs.becomes_true(5s, () => tab.downloads().size == 1)
+  expect becomes_true(5s, () => tab.downloads().size == 1)
   tab.click("Close the map")
   expect tab.texts(css(".sliders b")) == ["straight uphill", "50%"]
 }
+
+test "the map draws every surviving flower, and each hop from it back to the first" {
+  set_time_limit(120s)
+  (meadow, camera) = (Player.careful.play(1), frame.whole_mountain())
+  tab = open_saved(Player.careful.record(1))
+  wait(3s)
+  var hops = Set<Int>()
+  for id in meadow.flowers() {
+    expect is_lit(color_at(tab, camera, meadow.plants[id].spot().point()))
+    for forebear in lineage.ancestry(meadow, id) { hops.add(forebear) }
+  }
+
+  // A blossom that no other overlaps shows its yellow middle.
+  spots = meadow.flowers().map(id => meadow.plants[id].spot().point())
+  apart = spots.filter(at => spots.count(other => other.distance(at) < 24.0) == 1)
+  expect apart.size > 1 and apart.all(at => is_near(color_at(tab, camera, at), 0xfff3b8))
+
+  for id in hops {
+    seed = meadow.plants[id].seed else continue
+    (from, to) = (meadow.plants[seed.parent].spot().point(), seed.spot.point())
+
+    // This is halfway along the hop's curve.
+    expect is_lit(color_at(tab, camera, Point(from.blend(to, 0.325).x, from.blend(to, 0.55).y)))
+  }
+}
+
+// Whether this is brighter than the land is at night.
+fn is_lit(color: TestColor) -> Bool { max(color.r, color.b) > 120 }

@@ -32,6 +32,8 @@ test "the ring and the outlook follow the controls" {
 
   // That's 105 meters down from 100, and then 2 meters for each of the wind's 4 m/s.
   expect tab.is_visible("Wind 4 m/s to the right")
+  bearing = meadow.weather(1).wind.bearing()
+  expect (tab.attribute(css(".wind span"), "style") else "").contains(" {bearing.to_fixed(0)}deg")
   expect is_near(color_at(tab, close_up(meadow), Point(8.0, -5.0)), 0x4a1730)
   expect meadow.weather(2).warming() == 13
   expect tab.texts(css(".outlook p"))
