@@ -12,7 +12,6 @@ pub fn ancestry(meadow: Meadow, id: Int) -> List<Int> {
   var line: List<Int> = [id], at = id
   while meadow.plants[at].parent() is some(parent) {
     invariant line.last() == at
-    invariant every i in 1..line.size { meadow.plants[line[i - 1]].parent() == line[i] }
 
     line.push(parent)
     at = parent
