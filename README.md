@@ -26,13 +26,12 @@ These are proved of the code in site/src/rules, for calls that return:
 - A seed sprouts only at 8 to 10 °C, and in deep soil and sun, though a heavy one can also take thin soil and half shade. If it has all that, and is clear of the plants that spring is told are standing, it does sprout.
 - Two crowded seedlings never both bloom. One that blooms has no less food than any seedling that crowds it, and one is only lost to a neighbor that has at least as much.
 - A year can pass just when a flower or a sleeping seed remains, and the aim names a ripe head if there is one.
-- A seed only dies before its five springs are up, or three for a heavy one, for want of dry land.
 - The summit never gets too warm.
 
 These are only tested:
 
 - Which soil and shade a spot has, and how seeds fly, drift and bounce, and never rest inside a stone.
-- How many seeds each head lets go, and that sleeping seeds die on time.
+- How many seeds each head lets go, and that a seed dies after five springs, or three for a heavy one, or at once if it misses dry land.
 - That over a whole game, no flower is crowded by one of another year, or outlives the heat.
 - That a saved game comes back the same. It's saved as its moves, so a change to the rules would change it.
 - That a careful player wins mountains 1 to 6, and a careless one loses them. It isn't known that every mountain can be won.
