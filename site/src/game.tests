@@ -1,6 +1,7 @@
 import test_tabs { css, wait }
-import ./playing { burst, close_up, color_at, open_game, open_saved }
+import ./playing { burst, close_up, color_at, open_game, open_saved, open_saved_text }
 import ./rules/players { Player }
+import ./rules/saves
 
 with test_tabs
 
@@ -12,6 +13,20 @@ test "a burst is saved at once, so a reload in midair doesn't take it back" {
   expect tab.is_visible("Autumn of year 2, on mountain 1")
   expect tab.texts(css(".census dd")) == ["12", "3", "+0.13 °C"]
   expect tab.has_text(css(".report"), "Of 24 seeds last spring: 11 bloomed")
+}
+
+// The rules' own tests run as native code, and the page does its sums in JavaScript.
+test "an old save opens in the browser as the meadow that it always was" {
+  set_time_limit(120s)
+  tab = open_saved_text(saves.past_the_summit)
+  expect tab.is_visible("Autumn of year 30, on mountain 1")
+  expect tab.texts(css(".census dd"))[..2] == ["135", "480"]
+  expect tab.texts(css(".sliders b")) == ["106° right", "90%"]
+  tab.store(:local, "journal", saves.died_out)
+  tab.reload()
+  expect tab.is_visible("Autumn of year 18, on mountain 9999")
+  expect tab.has_text(css(".story"), "year 13. From that year, 17 flowers trace back")
+  expect tab.has_text(css(".story"), "out of 227 that have bloomed")
 }
 
 test "another tab's move replaces this one's, even in midair" {

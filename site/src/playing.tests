@@ -22,10 +22,12 @@ pub fn open_game() -> BrowserTab {
   tab
 }
 
-pub fn open_saved(saved: Journal) -> BrowserTab {
+pub fn open_saved(saved: Journal) -> BrowserTab { open_saved_text(json.encode(saved)) }
+
+pub fn open_saved_text(saved: Str) -> BrowserTab {
   tab = open_tab("/")
   tab.set_frame_rate(2)
-  tab.store(:local, "journal", json.encode(saved))
+  tab.store(:local, "journal", saved)
   settle()
   tab
 }
