@@ -32,6 +32,10 @@ const kept_on_ground = 0.7
 
 const downhill_pull = Point(0.0, -0.1)
 
+// A seed that's penned in by stones stops after this many steps. That's three times the longest
+// roll that has been seen on any mountain.
+const longest_roll = 90
+
 // The throw that comes nearest to carrying this far, and this way, in still air.
 pub fn Throw.carrying(kind: Kind, carry: Point) -> Throw {
   tilt = carry.bearing().round().to_int_clamped(-180, 180)
@@ -66,6 +70,9 @@ pub fn Throw.fly(
 ) -> List<Step> {
   claim not result.is_empty() and identical(result[0].point, from)
 
+  // Every seed stops, wherever the stones are.
+  claim terminates
+
   build = build_of(@kind)
   steps_aloft = (build.seconds * @loft() * (0.8 + 0.4 * dice.float()) * steps_a_second).ceil()
   stray = Point.toward(360.0 * dice.float(), @scatter() * dice.float().sqrt())
@@ -86,10 +93,13 @@ pub fn Throw.fly(
 
 type Body { point: Point, velocity: Point }
 
-// Rolls until the seed has gone this many steps without touching a stone.
+// Rolls until the seed has gone this many steps without touching a stone, or its time is up.
 fn Body.roll(edit self, steps: Int, stones: [Circle]) -> List<Step> {
+  // No roll lasts more than three seconds.
+  claim result.size <= 3 * 30
+
   var path = List<Step>(), steps_left = steps
-  while steps_left > 0 {
+  while steps_left > 0 and path.size < longest_roll {
     // The slope only pulls at first, or it could hold a seed against a stone for ever.
     if path.size < steps { @velocity = @velocity.plus(downhill_pull) }
     @velocity = @velocity.times(kept_on_ground)

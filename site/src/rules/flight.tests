@@ -1,4 +1,4 @@
-import ./mountain { Mountain }
+import ./mountain { Mountain, MountainNumber }
 
 const origin = Point(0.0, 0.0)
 const calm = Point(0.0, 0.0)
@@ -43,6 +43,31 @@ test "no seed comes to rest in a stone" (throw: Throw) {
 
 const boulder_field =
   Mountain(1).stones.filter(stone => stone.center.distance(Point(0.0, 550.0)) < 250.0)
+
+test "from beside each stone of any mountain, a seed stops by itself, and not in a stone" (
+  number: MountainNumber,
+  throw: Throw,
+) {
+  set_time_limit(120s)
+  stones = Mountain(number).stones
+  var dice = random.new(number)
+  for stone in stones {
+    from = stone.center.plus(Point.toward(360.0 * dice.float(), stone.radius + 3.0 * dice.float()))
+
+    // The strongest wind, with its gust, is just over 12 meters a second.
+    wind = Point.toward(360.0 * dice.float(), 12.2 * dice.float())
+    path = throw.fly(from, wind, stones, edit dice)
+    expect path.count(step => step.lift == 0.0) < longest_roll
+    expect not stones.any(other => other.covers(path[path.size - 1].point.spot().point()))
+  }
+}
+
+test "a seed that's penned in by stones stops after three seconds" {
+  pen = [0.0, 120.0, 240.0].map(way => Circle { center: Point.toward(way, 20.0), radius: 20.0 })
+  var body = Body { point: origin, velocity: Point(1.0, 0.0) }
+  expect body.roll(12, pen).size == 90
+  expect stops(Throw { kind: :heavy, tilt: 0, burst: 10 }, calm, stones: pen).size == 60
+}
 
 test "pointing at the tip of a throw's arrow gives that throw" (throw: Throw) {
   expect Throw.carrying(throw.kind, throw.carry()) == throw

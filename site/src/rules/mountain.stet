@@ -36,6 +36,14 @@ pub type Mountain {
   pub readonly tarn: List<Circle> = [],
   lumps: Noise,
 }
+  // There's a way out between any two stones, so they don't make a pen for a seed.
+  claim every later in 0..@stones.size {
+    every earlier in 0..later { leave_a_gap(@stones[earlier], @stones[later]) }
+  }
+
+spec fn leave_a_gap(one: Circle, other: Circle) -> Bool {
+  one.center.distance(other.center) > one.radius + other.radius + 8.0
+}
 
 pub fn Mountain.new(number: MountainNumber) -> Mountain {
   var dice = random.new(number)
@@ -104,8 +112,12 @@ fn Mountain.strew_stones(edit self, edit dice: random.Rng) {
   for _ in 0..1500 {
     stone = Circle { center: anywhere(edit dice), radius: 7.0 + 14.0 * dice.float() * dice.float() }
     chance = 0.09 + 0.6 * belt(stone.center, 550.0, 90.0) + 0.3 * belt(stone.center, 850.0, 150.0)
-    if dice.chance(chance) and @has_room_for(stone, gap: 8.0) { @stones.push(stone) }
+    if dice.chance(chance) { @place_stone(stone) }
   }
+}
+
+fn Mountain.place_stone(edit self, stone: Circle) {
+  if @has_room_for(stone, gap: 8.0) { @stones.push(stone) }
 }
 
 fn anywhere(edit dice: random.Rng) -> Point {
