@@ -26,6 +26,8 @@ pub type Meadow {
     }
   }
   claim every seed in @sleeping { fell_from(@plants, seed) and seed.fell < @year }
+  // No seed outstays its springs, or sleeps anywhere but on dry land.
+  claim every seed in @sleeping { spring.has_a_spring_after(@year, seed, @mountain) }
   // Nothing ever sprouted where its needs weren't met that spring.
   claim every plant in @plants { had_its_needs_met(plant, @mountain) }
 
@@ -124,6 +126,10 @@ pub fn Meadow.pass_year(edit self, aim: Aim?) -> Turn {
     every id in old @plants.size..@plants.size { bloomed(@plants[id], result.seeds, result.fates) }
   }
 
+  claim if succeeds {
+    spring.seeds_last_their_springs(result.seeds, result.fates, @mountain, @year)
+  }
+
   // Crowded seedlings compete by food, and no winner or sleeper goes missing.
   claim if succeeds { spring.winners_are_best_fed(result.seeds, result.fates) }
   claim if succeeds { spring.losers_had_a_rival(result.seeds, result.fates) }
@@ -165,7 +171,10 @@ spec fn bloomed(plant: Plant, seeds: [Seed], fates: [Fate]) -> Bool {
 fn sort_out(seeds: [Seed], fates: [Fate], year: Int, number: Int) -> (List<Plant>, List<Seed>) {
   require seeds.size == fates.size
   claim every plant in result.0 { plant.first_year == year and bloomed(plant, seeds, fates) }
-  claim every seed in result.1 { seeds.has(seed) }
+  claim every seed in result.1 {
+    any i in 0..seeds.size { seeds[i] == seed and fates[i] is :sleeps(_) }
+  }
+
   claim result.0.size == fates.count(fate => fate == :blooms)
   claim result.1.size == fates.count(fate => fate is :sleeps(_))
 

@@ -12,18 +12,27 @@ pub spec fn can_sprout(seed: Seed, standing: [Spot], mountain: Mountain, weather
     and every spot in standing { not spot.crowds(seed.spot) }
 }
 
-// A seedling that blooms has beaten every seedling near it, and none of those had more food.
+// More food wins. The seeds are listed as they were released, and a tie goes to the earlier.
+pub spec fn outranks(seeds: [Seed], one: Int, other: Int) -> Bool {
+  if one < other {
+    seeds[one].food >= seeds[other].food
+  } else {
+    seeds[one].food > seeds[other].food
+  }
+}
+
+// A seedling that blooms has beaten every seedling near it, and outranks them all.
 pub spec fn winners_are_best_fed(seeds: [Seed], fates: [Fate]) -> Bool {
   fates.size == seeds.size and every i in 0..seeds.size {
     every j in 0..seeds.size {
       if i != j and fates[i] == :blooms and seeds[j].spot.crowds(seeds[i].spot) {
-        fates[j] != :blooms and (fates[j] != :crowded_out or seeds[j].food <= seeds[i].food)
+        fates[j] != :blooms and (fates[j] != :crowded_out or outranks(seeds, i, j))
       }
     }
   }
 }
 
-// A seedling is only ever lost to a neighbor that has at least as much food.
+// A seedling is only ever lost to a neighbor that outranks it.
 pub spec fn losers_had_a_rival(seeds: [Seed], fates: [Fate]) -> Bool {
   fates.size == seeds.size and every i in 0..seeds.size {
     if fates[i] == :crowded_out {
@@ -31,8 +40,30 @@ pub spec fn losers_had_a_rival(seeds: [Seed], fates: [Fate]) -> Bool {
         j != i
           and fates[j] is :blooms | :crowded_out
           and seeds[j].spot.crowds(seeds[i].spot)
-          and seeds[j].food >= seeds[i].food
+          and outranks(seeds, j, i)
       }
+    }
+  }
+}
+
+// A seed on dry land has five springs in which to sprout, or three if it's heavy.
+pub spec fn has_a_spring_after(year: Int, seed: Seed, mountain: Mountain) -> Bool {
+  mountain.ground(seed.spot) is :deep_soil | :thin_soil | :scree and match seed.kind {
+    :light => year < seed.fell + 5
+    :heavy => year < seed.fell + 3
+  }
+}
+
+// A seed that doesn't sprout sleeps if it has another spring to come, and otherwise dies.
+pub spec fn seeds_last_their_springs(
+  seeds: [Seed],
+  fates: [Fate],
+  mountain: Mountain,
+  year: Int,
+) -> Bool {
+  fates.size == seeds.size and every i in 0..seeds.size {
+    if fates[i] is :sleeps(_) | :dies(_) {
+      (fates[i] is :sleeps(_)) == has_a_spring_after(year, seeds[i], mountain)
     }
   }
 }
@@ -45,6 +76,7 @@ pub fn decide(seeds: [Seed], standing: [Spot], mountain: Mountain, weather: Weat
   }
 
   claim winners_are_best_fed(seeds, result) and losers_had_a_rival(seeds, result)
+  claim seeds_last_their_springs(seeds, result, mountain, weather.year)
 
   // A seed on dry land never dies before its springs are used up.
   claim every i in 0..seeds.size {
@@ -59,6 +91,7 @@ pub fn decide(seeds: [Seed], standing: [Spot], mountain: Mountain, weather: Weat
 
 pub fn lack_of(seed: Seed, standing: [Spot], mountain: Mountain, weather: Weather) -> Lack? {
   claim (result is none) == can_sprout(seed, standing, mountain, weather)
+  claim (result == :land) == (mountain.ground(seed.spot) is :water | :beyond)
 
   if Conditions(mountain, weather, seed.spot).lack(seed.kind) is some(lack) { return lack }
   if standing.any(spot => spot.crowds(seed.spot)) { :room } else { none }
