@@ -26,6 +26,8 @@ pub type Meadow {
     }
   }
   claim every seed in @sleeping { fell_from(@plants, seed) and seed.fell < @year }
+  // The seeds are kept in the order that they fell, which settles a tie between seedlings.
+  claim are_oldest_first(@sleeping)
   // No seed outstays its springs, or sleeps anywhere but on dry land.
   claim every seed in @sleeping { spring.has_a_spring_after(@year, seed, @mountain) }
   // Nothing ever sprouted where its needs weren't met that spring.
@@ -33,6 +35,12 @@ pub type Meadow {
 
 spec fn fell_from(plants: [Plant], seed: Seed) -> Bool {
   0 <= seed.parent < plants.size and plants[seed.parent].blooms_in(seed.fell)
+}
+
+spec fn are_oldest_first(seeds: [Seed]) -> Bool {
+  every later in 0..seeds.size {
+    every earlier in 0..later { seeds[earlier].fell <= seeds[later].fell }
+  }
 }
 
 spec fn had_its_needs_met(plant: Plant, mountain: Mountain) -> Bool {
@@ -130,9 +138,18 @@ pub fn Meadow.pass_year(edit self, aim: Aim?) -> Turn {
     spring.seeds_last_their_springs(result.seeds, result.fates, @mountain, @year)
   }
 
-  // Crowded seedlings compete by food, and no winner or sleeper goes missing.
+  // Crowded seedlings compete by food, and a tie goes to the seed that was released first.
+  claim if succeeds { are_oldest_first(result.seeds) }
   claim if succeeds { spring.winners_are_best_fed(result.seeds, result.fates) }
   claim if succeeds { spring.losers_had_a_rival(result.seeds, result.fates) }
+
+  // Each winner becomes one plant, and each sleeper is kept once, in the same order.
+  claim if succeeds {
+    @plants[old @plants.size..].map(plant => plant.seed)
+      == winners_among(result.seeds, result.fates)
+  }
+
+  claim if succeeds { @sleeping == sleepers_among(result.seeds, result.fates) }
   claim if succeeds {
     @plants.size == old @plants.size + result.fates.count(fate => fate == :blooms)
   }
@@ -167,9 +184,22 @@ spec fn bloomed(plant: Plant, seeds: [Seed], fates: [Fate]) -> Bool {
   any i in 0..min(seeds.size, fates.size) { fates[i] == :blooms and plant.seed == seeds[i] }
 }
 
+spec fn winners_among(seeds: [Seed], fates: [Fate]) -> [Seed?] {
+  range_list(0, seeds.size).filter(i => fates.get(i) == :blooms).map(i => seeds.get(i))
+}
+
+spec fn sleepers_among(seeds: [Seed], fates: [Fate]) -> [Seed] {
+  range_list(0, seeds.size)
+    .filter(i => fates.get(i) is some(:sleeps(_)))
+    .filter_map(i => seeds.get(i))
+}
+
 // Returns the new plants, and the seeds that sleep on.
 fn sort_out(seeds: [Seed], fates: [Fate], year: Int, number: Int) -> (List<Plant>, List<Seed>) {
   require seeds.size == fates.size
+  claim result.0.map(plant => plant.seed) == winners_among(seeds, fates)
+  claim result.1 == sleepers_among(seeds, fates)
+  claim if are_oldest_first(seeds) { are_oldest_first(result.1) }
   claim every plant in result.0 { plant.first_year == year and bloomed(plant, seeds, fates) }
   claim every seed in result.1 {
     any i in 0..seeds.size { seeds[i] == seed and fates[i] is :sleeps(_) }
