@@ -32,6 +32,9 @@ pub type Meadow {
   claim every seed in @sleeping { spring.has_a_spring_after(@year, seed, @mountain) }
   // Nothing ever sprouted where its needs weren't met that spring.
   claim every plant in @plants { had_its_needs_met(plant, @mountain) }
+  // No two flowers are ever crowded, whichever years they sprouted in.
+  claim have_elbow_room(@plants)
+  claim every plant in @plants { 1 <= plant.first_year <= @year }
 
 spec fn fell_from(plants: [Plant], seed: Seed) -> Bool {
   0 <= seed.parent < plants.size and plants[seed.parent].blooms_in(seed.fell)
@@ -47,6 +50,21 @@ spec fn had_its_needs_met(plant: Plant, mountain: Mountain) -> Bool {
   seed = plant.seed else return true
   weather = Weather(mountain.number, plant.first_year)
   meets_needs(Conditions(mountain, weather, seed.spot), seed.kind)
+}
+
+spec fn have_elbow_room(plants: [Plant]) -> Bool {
+  every later in 0..plants.size {
+    every earlier in 0..later {
+      plants[earlier].last_year < plants[later].first_year
+        or not plants[earlier].spot().crowds(plants[later].spot())
+    }
+  }
+}
+
+// The spot meets the seed's needs this spring, and no plant that's still alive then is too near.
+spec fn is_open_to(kind: Kind, spot: Spot, year: Int, plants: [Plant], mountain: Mountain) -> Bool {
+  meets_needs(Conditions(mountain, Weather(mountain.number, year), spot), kind)
+    and every plant in plants { not (plant.blooms_in(year) and plant.spot().crowds(spot)) }
 }
 
 pub fn Meadow.new(number: MountainNumber) -> Meadow {
@@ -94,10 +112,22 @@ pub fn Meadow.extent(self) -> List<Point> {
 }
 
 // The spots of the plants that will still be there next spring.
-fn Meadow.standing(self) -> List<Spot> { @flowers_in(@year + 1).map(id => @plants[id].spot()) }
+fn Meadow.standing(self) -> List<Spot> {
+  claim every plant in @plants {
+    if plant.blooms_in(@year + 1) { result.has(plant.spot()) }
+  }
+
+  claim every spot in result {
+    any plant in @plants { plant.blooms_in(@year + 1) and plant.spot() == spot }
+  }
+
+  @flowers_in(@year + 1).map(id => @plants[id].spot())
+}
 
 // What a seed that stopped here this autumn would lack.
 pub fn Meadow.lack_next_spring(self, kind: Kind, spot: Spot) -> Lack? {
+  claim (result is none) == is_open_to(kind, spot, @year + 1, @plants, @mountain)
+
   trial = Seed { parent: 0, kind, food: 0, hue: 0, fell: @year, spot }
   spring.lack_of(trial, @standing(), @mountain, @weather(@year + 1))
 }
@@ -123,6 +153,7 @@ pub fn Meadow.pass_year(edit self, aim: Aim?) -> Turn {
   // The game goes on for just as long as a living seed remains.
   claim succeeds == (old @has_living_seed() and old @allows(aim))
   claim if fails { identical(self, old self) } else { @year == old @year + 1 }
+  claim identical(@mountain, old @mountain)
 
   // The past is never rewritten, and each new plant is a seed that slept or flew, and then won.
   claim @plants.size >= old @plants.size and @plants[..old @plants.size] == old @plants
@@ -132,6 +163,14 @@ pub fn Meadow.pass_year(edit self, aim: Aim?) -> Turn {
 
   claim if succeeds {
     every id in old @plants.size..@plants.size { bloomed(@plants[id], result.seeds, result.fates) }
+  }
+
+  // A seed sprouts just when it can. If it can't, it sleeps until its springs are used up.
+  claim if succeeds {
+    every i, seed in result.seeds {
+      (result.fates[i] is :blooms | :crowded_out)
+        == is_open_to(seed.kind, seed.spot, @year, old @plants, @mountain)
+    }
   }
 
   claim if succeeds {
@@ -169,6 +208,14 @@ pub fn Meadow.pass_year(edit self, aim: Aim?) -> Turn {
   seeds = @sleeping + flights.map(flight => flight.seed)
   fates = spring.decide(seeds, @standing(), @mountain, @weather(year))
   (seedlings, sleepers) = sort_out(seeds, fates, year, @mountain.number)
+  prove every seedling in seedlings {
+    every plant in @plants {
+      plant.last_year < year or not plant.spot().crowds(seedling.spot())
+    }
+  }
+
+  prove have_elbow_room(seedlings)
+  prove have_elbow_room(@plants + seedlings)
   @plants += seedlings
   @sleeping = sleepers
   @year = year
@@ -199,6 +246,7 @@ fn sort_out(seeds: [Seed], fates: [Fate], year: Int, number: Int) -> (List<Plant
   require seeds.size == fates.size
   claim result.0.map(plant => plant.seed) == winners_among(seeds, fates)
   claim result.1 == sleepers_among(seeds, fates)
+  claim if spring.winners_are_best_fed(seeds, fates) { have_elbow_room(result.0) }
   claim if are_oldest_first(seeds) { are_oldest_first(result.1) }
   claim every plant in result.0 { plant.first_year == year and bloomed(plant, seeds, fates) }
   claim every seed in result.1 {
@@ -210,6 +258,15 @@ fn sort_out(seeds: [Seed], fates: [Fate], year: Int, number: Int) -> (List<Plant
 
   var seedlings = List<Plant>(), sleepers = List<Seed>()
   for i, seed in seeds {
+    invariant every plant in seedlings {
+      any j in 0..i { fates[j] == :blooms and plant.seed == seeds[j] }
+    }
+
+    invariant if spring.winners_are_best_fed(seeds, fates) { have_elbow_room(seedlings) }
+    invariant sleepers == range_list(0, i)
+      .filter(j => fates.get(j) is some(:sleeps(_)))
+      .filter_map(j => seeds.get(j))
+
     if fates[i] == :blooms { seedlings.push(Plant(seed, year, number)) }
     if fates[i] is :sleeps(_) { sleepers.push(seed) }
   }
