@@ -2,7 +2,7 @@
 import ./autumn { Aim, Flight }
 import ./climate { Weather, summit_height }
 import ./mountain { Mountain, MountainNumber }
-import ./plant { Plant }
+import ./plant { Plant, lives_its_span }
 import ./seed { Conditions, Kind, Lack, Seed, meets_needs }
 import ./spot { Point, Spot }
 import ./spring { Fate }
@@ -34,7 +34,13 @@ pub type Meadow {
   claim every plant in @plants { had_its_needs_met(plant, @mountain) }
   // No two flowers are ever crowded, whichever years they sprouted in.
   claim have_elbow_room(@plants)
+  claim every plant in @plants { lives_its_span(plant, @mountain.number) }
+  // The plants are in the order that they sprouted, from the first year to this one.
+  claim @plants[0].first_year == 1
   claim every plant in @plants { 1 <= plant.first_year <= @year }
+  claim every later in 0..@plants.size {
+    every earlier in 0..later { @plants[earlier].first_year <= @plants[later].first_year }
+  }
 
 spec fn fell_from(plants: [Plant], seed: Seed) -> Bool {
   0 <= seed.parent < plants.size and plants[seed.parent].blooms_in(seed.fell)
@@ -141,6 +147,16 @@ pub fn Meadow.has_living_seed(self) -> Bool {
 
 // The first year in which a flower bloomed on the summit.
 pub fn Meadow.arrival(self) -> Int? {
+  claim every plant in @plants {
+    if plant.spot().height() >= summit_height { result is some(year) and year <= plant.first_year }
+  }
+
+  claim if result is some(year) {
+    any plant in @plants {
+      plant.spot().height() >= summit_height and plant.first_year == year
+    }
+  }
+
   @plants.first_where(plant => plant.spot().height() >= summit_height)?.first_year
 }
 
@@ -248,6 +264,7 @@ fn sort_out(seeds: [Seed], fates: [Fate], year: Int, number: Int) -> (List<Plant
   claim result.1 == sleepers_among(seeds, fates)
   claim if spring.winners_are_best_fed(seeds, fates) { have_elbow_room(result.0) }
   claim if are_oldest_first(seeds) { are_oldest_first(result.1) }
+  claim every plant in result.0 { lives_its_span(plant, number) }
   claim every plant in result.0 { plant.first_year == year and bloomed(plant, seeds, fates) }
   claim every seed in result.1 {
     any i in 0..seeds.size { seeds[i] == seed and fates[i] is :sleeps(_) }
