@@ -23,6 +23,25 @@ pub Aim is Json
 pub type Flight { pub readonly seed: Seed, pub readonly path: List<Step> }
   // A seed lies where its path ends.
   claim not @path.is_empty() and @seed.spot == @path[@path.size - 1].point.spot()
+  // A heavy seed always has more food than a light one.
+  claim if @seed.kind == :light { 1 <= @seed.food <= 4 } else { 6 <= @seed.food <= 9 }
+
+// The aimed head lets go of 24 light seeds or 6 heavy ones, and any other head of two.
+pub spec fn seeds_in_head(id: Int, aim: Aim) -> Int {
+  if id != aim.head { 2 } else if aim.throw.kind == :light { 24 } else { 6 }
+}
+
+pub spec fn count_from(parent: Int, flights: [Flight]) -> Int {
+  flights.count(flight => flight.seed.parent == parent)
+}
+
+// A seed sets out from its parent. It's of the kind that was chosen if that head was aimed, and
+// otherwise of its parent's kind.
+pub spec fn left_its_parent(flight: Flight, plants: [Plant], aim: Aim) -> Bool {
+  parent = plants.get(flight.seed.parent) else return false
+  kind = if flight.seed.parent == aim.head { aim.throw.kind } else { parent.kind() }
+  identical(flight.path[0].point, parent.spot().point()) and flight.seed.kind == kind
+}
 
 // Returns the flight of each seed that the `ripe` plants let go.
 pub fn scatter(
@@ -38,12 +57,22 @@ pub fn scatter(
       and identical(flight.path[0].point, plants[flight.seed.parent].spot().point())
   }
 
+  claim every flight in result { left_its_parent(flight, plants, aim) }
+  claim every id in 0..plants.size {
+    count_from(id, result) == ripe.count(head => head == id) * seeds_in_head(id, aim)
+  }
+
   var dice = random.stream(mountain.number, 2 * year + 1)
   forecast = Weather(mountain.number, year).wind
   gust = Point.toward(360.0 * dice.float(), gustiness * forecast.length() * dice.float())
   day = Day { year, wind: forecast.plus(gust), stones: mountain.stones }
   var flights = List<Flight>()
-  for id in ripe {
+  for at, id in ripe {
+    invariant every other in 0..plants.size {
+      count_from(other, flights)
+        == ripe[..at].count(head => head == other) * seeds_in_head(other, aim)
+    }
+
     drop = Throw { kind: plants[id].kind(), tilt: dice.between(-180, 180), burst: 14 }
     (throw, count) = if id == aim.head {
       (aim.throw, aim.throw.kind.count)
@@ -51,7 +80,15 @@ pub fn scatter(
       (drop, seeds_dropped)
     }
 
-    for _ in 0..count { flights.push(day.release(id, plants[id], throw, edit dice)) }
+    spec before = flights
+    for released in 0..count {
+      invariant every other in 0..plants.size {
+        count_from(other, flights)
+          == count_from(other, before) + if other == id { released } else { 0 }
+      }
+
+      flights.push(day.release(id, plants[id], throw, edit dice))
+    }
   }
 
   flights
@@ -60,7 +97,7 @@ pub fn scatter(
 type Day { year: Int, wind: Point, stones: [Circle] }
 
 fn Day.release(self, id: Int, parent: Plant, throw: Throw, edit dice: random.Rng) -> Flight {
-  claim result.seed.parent == id and result.seed.fell == @year
+  claim result.seed.parent == id and result.seed.fell == @year and result.seed.kind == throw.kind
   claim identical(result.path[0].point, parent.spot().point())
 
   path = throw.fly(parent.spot().point(), @wind, @stones, edit dice)

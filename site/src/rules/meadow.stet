@@ -86,6 +86,10 @@ pub fn Meadow.flowers_in(self, year: Int) -> List<Int> {
     if @plants[id].blooms_in(year) { result.has(id) }
   }
 
+  claim every id in 0..@plants.size {
+    result.count(other => other == id) == Int(@plants[id].blooms_in(year))
+  }
+
   var ids = List<Int>()
   for id, plant in @plants {
     if plant.blooms_in(year) { ids.push(id) }
@@ -170,6 +174,22 @@ pub fn Meadow.pass_year(edit self, aim: Aim?) -> Turn {
   claim succeeds == (old @has_living_seed() and old @allows(aim))
   claim if fails { identical(self, old self) } else { @year == old @year + 1 }
   claim identical(@mountain, old @mountain)
+  claim terminates
+
+  // Every flower lets go of its seeds, and no other plant has any.
+  claim if succeeds and aim is none { result.flights.is_empty() }
+  claim if succeeds and aim is some(chosen) {
+    every id, plant in old @plants {
+      autumn.count_from(id, result.flights)
+        == if plant.blooms_in(old @year) { autumn.seeds_in_head(id, chosen) } else { 0 }
+    }
+  }
+
+  claim if succeeds and aim is some(chosen) {
+    every flight in result.flights {
+      autumn.left_its_parent(flight, old @plants, chosen) and flight.seed.fell == old @year
+    }
+  }
 
   // The past is never rewritten, and each new plant is a seed that slept or flew, and then won.
   claim @plants.size >= old @plants.size and @plants[..old @plants.size] == old @plants

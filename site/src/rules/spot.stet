@@ -45,5 +45,9 @@ pub fn Point.blend(self, other: Point, share: F64) -> Point {
 }
 
 pub fn Point.spot(self) -> Spot {
+  // It's the nearest whole meter, for any point within a thousand kilometers.
+  claim if @x.abs() <= 1e6 { (F64(result.x) - @x).abs() <= 0.501 }
+  claim if @y.abs() <= 1e6 { (F64(result.y) - @y).abs() <= 0.501 }
+
   Spot { x: @x.round().to_int_clamped(), y: @y.round().to_int_clamped() }
 }
