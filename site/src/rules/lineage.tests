@@ -1,4 +1,5 @@
 import ./players { Player }
+import ./saves
 
 expect ancestry(Meadow(1), 0) == [0]
 
@@ -16,4 +17,11 @@ test "a meadow that has died out is traced from its last flowers" {
   family = Family(meadow, meadow.year)
   expect family.year == meadow.plants.map(plant => plant.last_year).max()
   expect family.heirs[0] == family.flowers.size > 0
+}
+
+test "long after the summit, every flower is still traced to the first" {
+  meadow = saves.meadow_of(saves.past_the_summit)
+  family = Family(meadow, 30)
+  expect family.flowers.size == 135 and family.flowers.last() == 705
+  expect family.heirs[0] == 135
 }
