@@ -1,8 +1,12 @@
-import test_tabs { TestColor, becomes_true, css, wait }
-import ./playing { burst, click_at, color_at, frame, is_near, open_saved, point_at, settle }
+import test_tabs { BrowserTab, TestColor, becomes_true, css, wait }
+import ./paint/camera { Camera }
+import ./playing {
+  burst, click_at, color_at, frame, is_near, open_saved, open_saved_text, point_at, settle,
+}
 import ./rules/lineage
 import ./rules/players { Player }
 import ./rules/journal { Journal }
+import ./rules/saves
 import ./rules/spot { Point }
 
 with test_tabs
@@ -102,11 +106,62 @@ test "the map draws every surviving flower, and each hop from it back to the fir
 
   for id in hops {
     seed = meadow.plants[id].seed else continue
-    (from, to) = (meadow.plants[seed.parent].spot().point(), seed.spot.point())
-
-    // This is halfway along the hop's curve.
-    expect is_lit(color_at(tab, camera, Point(from.blend(to, 0.325).x, from.blend(to, 0.55).y)))
+    middle = halfway(meadow.plants[seed.parent].spot().point(), seed.spot.point())
+    expect is_lit(color_at(tab, camera, middle))
   }
+}
+
+test "ten years past the summit, the map still draws every flower, and its hop from its parent" {
+  set_time_limit(120s)
+  meadow = saves.meadow_of(saves.past_the_summit)
+  spots = meadow.plants.map(plant => plant.spot().point())
+  tab = open_saved_text(saves.past_the_summit)
+  tab.set_reduced_motion(true)
+  tab.click("Map")
+  expect tab.has_text(css(".story"), "135 flowers trace back to the first, out of 706 that")
+
+  // At the closest zoom no blossom hides another, but it takes four views to see them all.
+  while not tab.is_disabled("Zoom in") { tab.click("Zoom in") }
+  wait(500ms)
+  whole = frame.whole_mountain()
+  top = whole.to_screen(spots[meadow.highest_flower() else 0])
+  var camera = whole.moved(top, Point(0.0, 0.0), 100.0), seen = Set<Int>(), hops_seen = Set<Int>()
+  for (x, y) in [(-130.0, 1100.0), (130.0, 1100.0), (130.0, 1000.0), (-130.0, 1000.0)] {
+    camera = drag_map(tab, camera, Point(x, y))
+    for id in meadow.flowers().filter(id => is_in_view(camera, spots[id])) {
+      expect is_near(color_at(tab, camera, spots[id]), 0xfff3b8)
+      seen.add(id)
+      middle = halfway(spots[meadow.plants[id].parent() else 0], spots[id])
+      if is_in_view(camera, middle) and meadow.nearest(meadow.flowers(), middle, 7.0) is none {
+        // A living line is brighter than even a dead end on snow, which comes to 216.
+        color = color_at(tab, camera, middle)
+        expect max(color.r, max(color.g, color.b)) > 216
+        hops_seen.add(id)
+      }
+    }
+  }
+
+  expect seen.size == 135 and hops_seen.size > 40
+}
+
+// Drags the map until it's centered here.
+fn drag_map(tab: BrowserTab, camera: Camera, center: Point) -> Camera {
+  point_at(tab, camera, camera.center.blend(center, 0.5))
+  tab.pointer_down()
+  point_at(tab, camera, camera.center.blend(center, -0.5))
+  tab.pointer_up()
+  wait(500ms)
+  Camera { ..camera, center }
+}
+
+fn is_in_view(camera: Camera, point: Point) -> Bool {
+  pixel = camera.to_screen(point)
+  1.0 < pixel.x < frame.width - 1.0 and 1.0 < pixel.y < frame.height - 1.0
+}
+
+// The point that's halfway along a hop's curve.
+fn halfway(from: Point, to: Point) -> Point {
+  Point(from.blend(to, 0.325).x, from.blend(to, 0.55).y)
 }
 
 // Whether this is brighter than the land is at night.
