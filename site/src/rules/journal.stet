@@ -14,6 +14,17 @@ pub data Replay { journal: Journal, meadow: Meadow, last_fates: List<Fate> = [] 
 
 // Plays the moves up to the first that the rules refuse, and keeps a journal of just those.
 pub fn Journal.replay(self) -> Replay {
+  claim terminates
+  claim result.journal.mountain == @mountain and result.meadow.mountain.number == @mountain
+
+  // It keeps the first moves, with a year for each, and stops only at one that can't be played.
+  spec kept = result.journal.moves.size
+  claim kept <= @moves.size and result.journal.moves == @moves[..kept]
+  claim result.meadow.year == kept + 1
+  claim if kept < @moves.size {
+    not result.meadow.has_living_seed() or not result.meadow.allows(@moves[kept])
+  }
+
   var replay = Replay { journal: Journal { mountain: @mountain }, meadow: Meadow(@mountain) }
   for move in @moves {
     turn = replay.meadow.pass_year(move) catch _ { break }

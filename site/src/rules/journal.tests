@@ -7,6 +7,28 @@ test "a saved game comes back as the same meadow" {
   expect json.decode<Journal>(saved).replay().meadow == player.play(3)
 }
 
+// Each year's choice is a flower, by its place among that year's, and a throw.
+type Choices = List<(u8, Throw)> where it.size <= 25
+
+// The claims only cover calls that return, so this is also where a panic would show.
+test "any game on any mountain can be played, saved and played again" (
+  number: MountainNumber,
+  choices: Choices,
+) {
+  set_time_limit(120s)
+  var meadow = Meadow(number), journal = Journal { mountain: number }, last_fates = List<Fate>()
+  for (place, throw) in choices {
+    if not meadow.has_living_seed() { break }
+    ripe = meadow.flowers()
+    move = ripe.get(Int(place) % max(ripe.size, 1)).map(head => Aim { head, throw })
+    last_fates = meadow.pass_year(move).fates
+    journal.moves.push(move)
+  }
+
+  expect json.decode<Journal>(json.encode(journal)).replay()
+    == Replay { journal, meadow, last_fates }
+}
+
 test "a journal is only followed as far as the rules allow" {
   throw = Throw { kind: :light, tilt: 0, burst: 50 }
   moves = [0, 500, 0].map(head => some(Aim { head, throw }))

@@ -258,7 +258,7 @@ pub fn Meadow.pass_year(edit self, aim: Aim?) -> Turn {
   Turn { flights, seeds, fates }
 }
 
-fn Meadow.allows(self, aim: Aim?) -> Bool {
+pub fn Meadow.allows(self, aim: Aim?) -> Bool {
   chosen = aim else return not @plants.any(plant => plant.blooms_in(@year))
   0 <= chosen.head < @plants.size and @plants[chosen.head].blooms_in(@year)
 }
