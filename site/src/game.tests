@@ -1,3 +1,4 @@
+import json
 import test_tabs { css, wait }
 import ./playing { burst, close_up, color_at, open_game, open_saved, open_saved_text }
 import ./rules/players { Player }
@@ -42,6 +43,33 @@ test "another tab's move replaces this one's, even in midair" {
   tab.store(:local, "journal", "nonsense")
   tab.reload()
   expect tab.is_visible("Autumn of year 1, on mountain 1")
+}
+
+test "the head and the throw that were chosen are the ones that are played and saved" {
+  set_time_limit(120s)
+  tab = open_saved(Journal { moves: [playing.opening] })
+  for key in ["n", "s", "left", "up", "b", "escape"] { tab.press(key) }
+  before = Journal { moves: [playing.opening] }.replay().meadow
+  in_line = before.flowers().sorted_by(id => before.plants[id].spot().x)
+  place = in_line.find_where(id => id == before.highest_flower()) else panic("no flower")
+  move = Aim { head: in_line[place + 1], throw: Throw { kind: :heavy, tilt: -5, burst: 55 } }
+  expected = Journal { moves: [playing.opening, move] }
+  expect tab.stored(:local, "journal") == json.encode(expected)
+  after = expected.replay().meadow
+  expect tab.texts(css(".census dd"))[..2] == ["{after.flowers().size}", "{after.sleeping.size}"]
+}
+
+test "two tabs that each burst while the other's seeds are in the air end up with one meadow" {
+  set_time_limit(120s)
+  (one, other) = (open_game(), open_game())
+  one.click("Burst the seed head")
+  other.type("Tilt", "40")
+  other.click("Burst the seed head")
+  burst(one)
+  kept = json.decode<Journal>(one.stored(:local, "journal") else "")
+  expect kept.moves.filter_map(move => move?.throw.tilt) == [0, 40, 40]
+  expect one.is_visible("Autumn of year 4, on mountain 1")
+  expect one.texts(css(".notebook")) == other.texts(css(".notebook"))
 }
 
 test "with no flower left, the game goes on until the last sleeping seed dies" {
