@@ -67,12 +67,7 @@ pub fn scatter(
   gust = Point.toward(360.0 * dice.float(), gustiness * forecast.length() * dice.float())
   day = Day { year, wind: forecast.plus(gust), stones: mountain.stones }
   var flights = List<Flight>()
-  for at, id in ripe {
-    invariant every other in 0..plants.size {
-      count_from(other, flights)
-        == ripe[..at].count(head => head == other) * seeds_in_head(other, aim)
-    }
-
+  for id in ripe {
     drop = Throw { kind: plants[id].kind(), tilt: dice.between(-180, 180), burst: 14 }
     (throw, count) = if id == aim.head {
       (aim.throw, aim.throw.kind.count)

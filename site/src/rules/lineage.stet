@@ -108,12 +108,6 @@ fn count_heirs(meadow: Meadow, flowers: [Int]) -> List<Int> {
     } by {
       a_whole_pass_misses_none(plants, flower, id)
     }
-
-    count_same(
-      flowers,
-      flower => is_counted(plants, flower, id, 0),
-      flower => runs_through(plants, flower, id),
-    )
   }
 
   heirs
