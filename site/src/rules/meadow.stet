@@ -34,6 +34,7 @@ pub type Meadow {
   claim every plant in @plants { had_its_needs_met(plant, @mountain) }
   // No two flowers are ever crowded, whichever years they sprouted in.
   claim have_elbow_room(@plants)
+  // Each blooms for three years, unless the heat catches it first.
   claim every plant in @plants { lives_its_span(plant, @mountain.number) }
   // The plants are in the order that they sprouted, from the first year to this one.
   claim @plants[0].first_year == 1
@@ -259,6 +260,12 @@ pub fn Meadow.pass_year(edit self, aim: Aim?) -> Turn {
 }
 
 pub fn Meadow.allows(self, aim: Aim?) -> Bool {
+  // Any flower can be burst in any way, and with no flower the player can wait, so is never stuck.
+  claim result == match aim {
+    some(move) => @flowers_in(@year).has(move.head)
+    none => @flowers_in(@year).is_empty()
+  }
+
   chosen = aim else return not @plants.any(plant => plant.blooms_in(@year))
   0 <= chosen.head < @plants.size and @plants[chosen.head].blooms_in(@year)
 }

@@ -52,9 +52,9 @@ pub fn Plant.kind(self) -> Kind { @seed?.kind else :light }
 
 pub fn Plant.blooms_in(self, year: Int) -> Bool { @first_year <= year <= @last_year }
 
-// The other claims rely on these three methods, so this says what they mean.
+// The other claims rely on these methods, so this says what they mean.
 pub proof fn a_plant_is_as_it_sprouted(seed: Seed, first_year: Int, last_year: Int, year: Int) {
   spec plant = Plant { seed, first_year, last_year }
-  claim plant.spot() == seed.spot and plant.parent() == seed.parent
+  claim plant.spot() == seed.spot and plant.parent() == seed.parent and plant.kind() == seed.kind
   claim plant.blooms_in(year) == not (year < first_year or year > last_year)
 }

@@ -19,7 +19,11 @@ pub fn Spot.crowds(self, other: Spot) -> Bool {
   across * across + up * up < elbow_room * elbow_room
 }
 
-pub fn Spot.point(self) -> Point { Point(F64(@x), F64(@y)) }
+pub fn Spot.point(self) -> Point {
+  claim result.x == F64(@x) and result.y == F64(@y)
+
+  Point(F64(@x), F64(@y))
+}
 
 // A place or a velocity that needn't be in whole meters.
 pub data Point { x: F64, y: F64 }
