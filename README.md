@@ -15,27 +15,36 @@ Click a flower to choose it, drag to set its tilt and burst, choose 24 light see
 - Each flower that isn't aimed drops two seeds nearby, of the kind that it grew from.
 - A flower blooms for three years, unless the heat catches it first. The cold only stops seeds.
 - Seedlings that are less than 13 m apart are crowded. One blooms only if it beats every seedling that near, and a tie goes to the seed that was released first. A seed that near to a grown plant sleeps.
+- A seed rolls for three seconds at most, and then lies where it is. No roll on a real mountain is known to come near that.
 - A flower's color is its parent's, slightly changed.
 
 ## The rules that it keeps
 
-These are proved of the code in site/src/rules, for calls that return:
+These are proved of the code in site/src/rules. They cover calls that return, and it isn't proved that none panics.
 
 - Every plant but the first has exactly one parent, which came before it and was in flower when its seed fell. Following the parents always ends at the first flower, and no plant is ever changed or forgotten.
-- A seed's path begins at its parent, and the seed lies where that path ends, to the nearest meter. Each new plant is a seed that flew or slept, and has no position but that seed's.
-- A seed sprouts only at 8 to 10 °C, and in deep soil and sun, though a heavy one can also take thin soil and half shade. If it has all that, and is clear of the plants that spring is told are standing, it does sprout.
-- Two crowded seedlings never both bloom. One that blooms has no less food than any seedling that crowds it, and one is only lost to a neighbor that has at least as much.
+- The aimed head lets go of 24 light seeds or 6 heavy ones, every other flower of two of its own kind, and no other plant of any. A heavy seed has more food than a light one.
+- A seed's path begins at its parent, and the seed lies where that path ends, to the nearest meter. A plant has no position but its seed's.
+- Every seed stops, wherever the stones are, and rolls for three seconds at most. A mountain's stones are more than 8 m apart. Working out a year, a saved game or the map's family always comes to an end.
+- A seed sprouts just when it's at 8 to 10 °C, in deep soil and sun, and clear of every plant that's still alive that spring. A heavy one can also take thin soil and half shade. The outlook for a spot next spring follows the same rule.
+- A seed that doesn't sprout dies in its fifth spring, or its third if it's heavy, or at once if it missed dry land. Until then it sleeps.
+- A seedling blooms just when it beats every seedling that crowds it. More food wins, and a tie goes to the seed that was released first.
+- Each seedling that wins becomes one plant, each seed that sleeps is kept once, and nothing else is added.
+- No two flowers are ever crowded, whichever years they sprouted in. Each blooms for three years, unless the heat catches it first.
 - A year can pass just when a flower or a sleeping seed remains, and the aim names a ripe head if there is one.
-- The summit never gets too warm.
+- The map is given every flower of its year, or of the last year before it that had any. It's given the exact number of those that descend from each plant, so every plant between a flower and the first has a line to draw.
+- The meadow arrives in the first year that a flower blooms on the summit, and the summit never gets too warm.
+- A save opens on its own mountain, with a year for each move up to the first that the rules refuse.
 
 These are only tested:
 
-- Which soil and shade a spot has, and how seeds fly, drift and bounce, and never rest inside a stone.
-- How many seeds each head lets go, and that a seed dies after five springs, or three for a heavy one, or at once if it misses dry land.
-- That over a whole game, no flower is crowded by one of another year, or outlives the heat.
-- That a saved game comes back the same. It's saved as its moves, so a change to the rules would change it.
+- Which soil, shade, height and temperature a spot has. The proofs take those as they're given.
+- How seeds fly, drift and bounce, and that they go where they're aimed. That a seed stops before its time is up, and never inside a stone, is tried from beside every stone of generated mountains.
+- That a saved game comes back as the same meadow. It's saved as its moves, so a change to the rules would change it. To catch that, site/src/rules/saves has two whole games, with a checksum of their plants and seeds in every year. A change that touches neither game would get past them.
 - That a careful player wins mountains 1 to 6, and a careless one loses them. It isn't known that every mountain can be won.
-- What the page shows and does, including which lines the map draws. The tests read its words, and sample the canvas's pixels, in Chromium.
+- What the page shows and does, including which move it plays and saves, which year it asks the map for, and which flowers and lines it then draws. The tests read its words, and sample the canvas's pixels, in Chromium.
+
+The ranges of a save's mountain number, tilts and bursts are checked as it's read. If it can't be read, a new game begins.
 
 ## The code
 

@@ -1,5 +1,6 @@
 import ./flight { Throw }
 import ./players { Player }
+import ./saves
 
 test "a saved game comes back as the same meadow" {
   player = each(Player.careful, Player.careless)
@@ -27,6 +28,15 @@ test "any game on any mountain can be played, saved and played again" (
 
   expect json.decode<Journal>(json.encode(journal)).replay()
     == Replay { journal, meadow, last_fates }
+}
+
+test "a save with a number that's out of range can't be read" {
+  (good, bad) = each(
+    (`"mountain":1,`, `"mountain":10000,`),
+    (`"tilt":30`, `"tilt":181`),
+    (`"burst":50`, `"burst":9`),
+  )
+  expect json.try_decode<Journal>(saves.past_the_summit.replace(good, bad)) is none
 }
 
 test "a journal is only followed as far as the rules allow" {
