@@ -1,5 +1,5 @@
 import test_tabs { BrowserTab, TestColor, becomes_true, css, wait }
-import ./paint/camera { Camera }
+import ./paint/camera { Camera, Frame }
 import ./playing {
   burst, click_at, color_at, frame, is_near, open_saved, open_saved_text, point_at, settle,
 }
@@ -144,6 +144,20 @@ test "ten years past the summit, the map still draws every flower, and its hop f
   expect seen.size == 135 and hops_seen.size > 40
 }
 
+test "on a tablet, the map shows a flower that has strayed far to one side" {
+  set_time_limit(120s)
+  saved = players.wander(1, 80, 3)
+  meadow = saved.replay().meadow
+  tab = open_saved(saved)
+  tab.resize(768, 1024)
+  tab.click("Map")
+  settle()
+  camera = Frame { width: 428.0, height: 1024.0 }.whole_mountain()
+  stray = meadow.extent().max_by(point => point.x) else panic("no flower")
+  expect stray.x > 600.0 and is_in_view(camera, stray)
+  expect is_near(color_at(tab, camera, stray), 0xfff3b8)
+}
+
 // Drags the map until it's centered here.
 fn drag_map(tab: BrowserTab, camera: Camera, center: Point) -> Camera {
   point_at(tab, camera, camera.center.blend(center, 0.5))
@@ -156,7 +170,7 @@ fn drag_map(tab: BrowserTab, camera: Camera, center: Point) -> Camera {
 
 fn is_in_view(camera: Camera, point: Point) -> Bool {
   pixel = camera.to_screen(point)
-  1.0 < pixel.x < frame.width - 1.0 and 1.0 < pixel.y < frame.height - 1.0
+  1.0 < pixel.x < camera.frame.width - 1.0 and 1.0 < pixel.y < camera.frame.height - 1.0
 }
 
 // The point that's halfway along a hop's curve.

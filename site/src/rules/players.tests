@@ -1,6 +1,6 @@
 // Ways to play a whole game, for other tests to use.
 import ./autumn { Aim }
-import ./flight { Throw }
+import ./flight { Throw, Tilt }
 import ./journal { Journal }
 import ./meadow { Meadow }
 import ./seed { Conditions, Kind }
@@ -34,6 +34,20 @@ fn Player.play_out(self, number: Int) -> (Meadow, Journal) {
   }
 
   (meadow, journal)
+}
+
+// A game in which each throw is a full one at this tilt, from the flower that's farthest that way.
+pub fn wander(number: Int, tilt: Tilt, years: Int) -> Journal {
+  var meadow = Meadow(number), journal = Journal { mountain: number }
+  throw = Throw { kind: :light, tilt, burst: 100 }
+  while meadow.has_living_seed() and meadow.year <= years {
+    head = meadow.flowers().max_by(id => meadow.plants[id].spot().point().dot(throw.carry()))
+    move = head.map(id => Aim { head: id, throw })
+    _ = meadow.pass_year(move)
+    journal.moves.push(move)
+  }
+
+  journal
 }
 
 fn throws() -> List<Throw> {
