@@ -1,3 +1,7 @@
+import ../rules/flight { Tilt }
+import ../rules/mountain { MountainNumber }
+import ../rules/players
+
 const frame = Frame { width: 800.0, height: 600.0 }
 
 test "uphill is up the screen" {
@@ -11,6 +15,31 @@ test "a close-up leaves nothing out" (places: List<(i8, u8)>, year: u8) {
   camera = frame.close_up(points, Weather(1, Int(year) + 1))
   for pixel in points.map(point => camera.to_screen(point)) {
     expect 0.0 < pixel.x < 800.0 and 0.0 < pixel.y < 600.0
+  }
+}
+
+type Side = Int where 150 <= it <= 2500
+
+test "in any window, the map has room for every plant, and can be zoomed and dragged to each" (
+  number: MountainNumber,
+  tilt: Tilt,
+  width: Side,
+  height: Side,
+) {
+  set_time_limit(120s)
+  plants = players.wander(number, tilt, 5).replay().meadow.plants
+  spots = plants.map(plant => plant.spot().point())
+  whole = Frame { width: F64(width), height: F64(height) }.whole_mountain()
+  middle = whole.to_screen(whole.center)
+  for spot in spots {
+    // A blossom reaches this far from its spot.
+    for rim in [-90.0, 0.0, 90.0, 180.0].map(way => spot.plus(Point.toward(way, 20.0))) {
+      pixel = whole.to_screen(rim)
+      expect 0.0 < pixel.x < F64(width) and 0.0 < pixel.y < F64(height)
+    }
+
+    closest = whole.moved(middle, middle.minus(whole.to_screen(spot)), 100.0)
+    expect closest.scale == closest_scale and closest.center.distance(spot) < 0.001
   }
 }
 
