@@ -17,6 +17,7 @@ pub live is_open = @is_wanted or not game.now.has_living_seed()
 pub live is_night = @is_open and @is_final
 pub live year = min(@chosen_year else game.now.year, game.now.year)
 pub live family = Family(game.now, @year)
+live sites = game.now.sites()
 
 // The line of the chosen flower, or else of the highest, from there back to the first.
 pub live traced = lineage.ancestry(game.now, best_flower(@family.flowers, @chosen_flower))
@@ -66,9 +67,12 @@ pub fn trace_next(step: Int) {
   @chosen_flower = game.now.next_along(@family.flowers, @traced[0], step)
 }
 
-pub fn view_in(frame: Frame) -> Camera { Camera { ..(@zoomed else frame.whole_mountain()), frame } }
+pub fn whole_in(frame: Frame) -> Camera { frame.whole_mountain(@sites) }
+
+pub fn view_in(frame: Frame) -> Camera { Camera { ..(@zoomed else whole_in(frame)), frame } }
 
 pub fn move(frame: Frame, pixel: Point, shift: Point, factor: F64) {
-  moved = view_in(frame).moved(pixel, shift, factor)
-  @zoomed = if moved == frame.whole_mountain() { none } else { moved }
+  whole = whole_in(frame)
+  moved = view_in(frame).moved(pixel, shift, factor, whole)
+  @zoomed = if moved == whole { none } else { moved }
 }

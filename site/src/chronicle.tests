@@ -1,7 +1,7 @@
 import test_tabs { BrowserTab, TestColor, becomes_true, css, wait }
 import ./paint/camera { Camera, Frame }
 import ./playing {
-  burst, click_at, color_at, frame, is_near, open_saved, open_saved_text, point_at, settle,
+  burst, click_at, color_at, is_near, open_saved, open_saved_text, point_at, settle, whole_map,
 }
 import ./rules/lineage
 import ./rules/players { Player }
@@ -26,7 +26,8 @@ test "reaching the summit opens the final map, and the game can still go on" {
 
 test "a click traces a flower through each of its forebears, in the list and on the map" {
   set_time_limit(120s)
-  (meadow, camera) = (Player.careful.play(1), frame.whole_mountain())
+  meadow = Player.careful.play(1)
+  camera = whole_map(meadow)
   tab = open_saved(Player.careful.record(1))
   wait(3s)
   var plant = meadow.plants[meadow.flowers().min_by(id => meadow.plants[id].spot().y) else 0]
@@ -73,7 +74,8 @@ test "the map can be zoomed, dragged and saved, and none of that changes the aim
   tab.click("Map")
   tab.click("Zoom in")
   settle()
-  (whole, meadow) = (frame.whole_mountain(), Journal { moves: [playing.opening] }.replay().meadow)
+  meadow = Journal { moves: [playing.opening] }.replay().meadow
+  whole = whole_map(meadow)
   top = meadow.plants[meadow.highest_flower() else 0].spot().point()
   point_at(tab, whole, top)
   tab.pointer_down()
@@ -90,7 +92,8 @@ test "the map can be zoomed, dragged and saved, and none of that changes the aim
 
 test "the map draws every surviving flower, and each hop from it back to the first" {
   set_time_limit(120s)
-  (meadow, camera) = (Player.careful.play(1), frame.whole_mountain())
+  meadow = Player.careful.play(1)
+  camera = whole_map(meadow)
   tab = open_saved(Player.careful.record(1))
   wait(3s)
   var hops = Set<Int>()
@@ -114,7 +117,7 @@ test "the map draws every surviving flower, and each hop from it back to the fir
 test "ten years past the summit, the map still draws every flower, and its hop from its parent" {
   set_time_limit(120s)
   meadow = saves.meadow_of(saves.past_the_summit)
-  spots = meadow.plants.map(plant => plant.spot().point())
+  spots = meadow.sites()
   tab = open_saved_text(saves.past_the_summit)
   tab.set_reduced_motion(true)
   tab.click("Map")
@@ -123,9 +126,10 @@ test "ten years past the summit, the map still draws every flower, and its hop f
   // At the closest zoom no blossom hides another, but it takes four views to see them all.
   while not tab.is_disabled("Zoom in") { tab.click("Zoom in") }
   wait(500ms)
-  whole = frame.whole_mountain()
+  whole = whole_map(meadow)
   top = whole.to_screen(spots[meadow.highest_flower() else 0])
-  var camera = whole.moved(top, Point(0.0, 0.0), 100.0), seen = Set<Int>(), hops_seen = Set<Int>()
+  var camera = whole.moved(top, Point(0.0, 0.0), 100.0, whole)
+  var seen = Set<Int>(), hops_seen = Set<Int>()
   for (x, y) in [(-130.0, 1100.0), (130.0, 1100.0), (130.0, 1000.0), (-130.0, 1000.0)] {
     camera = drag_map(tab, camera, Point(x, y))
     for id in meadow.flowers().filter(id => is_in_view(camera, spots[id])) {
@@ -152,7 +156,7 @@ test "on a tablet, the map shows a flower that has strayed far to one side" {
   tab.resize(768, 1024)
   tab.click("Map")
   settle()
-  camera = Frame { width: 428.0, height: 1024.0 }.whole_mountain()
+  camera = Frame { width: 428.0, height: 1024.0 }.whole_mountain(meadow.sites())
   stray = meadow.extent().max_by(point => point.x) else panic("no flower")
   expect stray.x > 600.0 and is_in_view(camera, stray)
   expect is_near(color_at(tab, camera, stray), 0xfff3b8)

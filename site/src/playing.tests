@@ -44,6 +44,8 @@ pub fn close_up(meadow: Meadow) -> Camera {
   frame.close_up(meadow.extent(), meadow.weather(meadow.year + 1))
 }
 
+pub fn whole_map(meadow: Meadow) -> Camera { frame.whole_mountain(meadow.sites()) }
+
 pub fn point_at(tab: BrowserTab, camera: Camera, point: Point) {
   pixel = camera.to_screen(point)
   tab.point_at(css("canvas"), pixel.x, pixel.y)

@@ -131,7 +131,7 @@ fn animate(canvas: HTMLCanvasElement) {
 
 // Eases the camera toward the best view. It starts from a view of the whole mountain.
 fn glide(frame: Frame, share: F64) -> Camera {
-  from = @lens else frame.whole_mountain()
+  from = @lens else atlas.whole_in(frame)
   moved = from.blend(scene.best_view(frame), share)
   @lens = moved
   moved

@@ -1,6 +1,7 @@
 import test_tabs { css, wait }
-import ./playing { close_up, color_at, frame, is_near, open_game, open_saved }
+import ./playing { close_up, color_at, is_near, open_game, open_saved, whole_map }
 import ./rules/journal { Journal }
+import ./rules/meadow { Meadow }
 import ./rules/mountain { Ground, Mountain }
 import ./rules/players { Player }
 
@@ -44,7 +45,7 @@ test "with reduced motion, the camera cuts straight to the map" {
   tab.set_reduced_motion(true)
   tab.click("Map")
   wait(500ms)
-  expect is_near(color_at(tab, frame.whole_mountain(), Point(0.0, 100.0)), 0xfff3b8)
+  expect is_near(color_at(tab, whole_map(Meadow(1)), Point(0.0, 100.0)), 0xfff3b8)
 }
 
 test "on a phone, a finger aims and the button is in view" {

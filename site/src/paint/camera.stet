@@ -1,6 +1,6 @@
 // Which part of the mountain is on the canvas.
 import ../rules/climate { Weather }
-import ../rules/mountain { peak }
+import ../rules/mountain { half_width, peak }
 import ../rules/spot { Point }
 
 pub const closest_scale = 3.0
@@ -29,18 +29,23 @@ pub fn Camera.blend(self, other: Camera, share: F64) -> Camera {
   Camera { ..other, center: @center.blend(other.center, share), scale: 1.0 / meters_a_pixel }
 }
 
-// Slides what's under a pixel along by `shift`, and magnifies it. The mountain can't be lost.
-pub fn Camera.moved(self, pixel: Point, shift: Point, factor: F64) -> Camera {
-  whole = @frame.whole_mountain()
+// Slides what's under a pixel along by `shift`, and magnifies it. The mountain can't be lost,
+// and the view is never wider than `whole`.
+pub fn Camera.moved(self, pixel: Point, shift: Point, factor: F64, whole: Camera) -> Camera {
   scale = min(@scale * factor, closest_scale)
   if scale <= whole.scale { return whole }
   held = @to_mountain(pixel.x - shift.x, pixel.y - shift.y)
   slipped = Camera { ..self, scale }.to_mountain(pixel.x, pixel.y)
   center = @center.plus(held.minus(slipped))
-  Camera { ..self, scale, center: Point(center.x.clamp(-700.0, 700.0), center.y.clamp(0.0, peak)) }
+  bounded = Point(center.x.clamp(-half_width, half_width), center.y.clamp(0.0, peak))
+  Camera { ..self, scale, center: bounded }
 }
 
-pub fn Frame.whole_mountain(self) -> Camera { @fit(Point(0.0, peak / 2.0), 1000.0, peak + 150.0) }
+// Shows the mountain from foot to peak, with enough of its flanks to take in these points.
+pub fn Frame.whole_mountain(self, points: [Point]) -> Camera {
+  farthest = points.map(point => point.x.abs()).max() else 0.0
+  @fit(Point(0.0, peak / 2.0), 2.0 * max(farthest + 50.0, 500.0), peak + 150.0)
+}
 
 // Shows these points and the band where seeds can sprout, with room to aim beyond it.
 pub fn Frame.close_up(self, points: [Point], weather: Weather) -> Camera {

@@ -27,9 +27,8 @@ test "in any window, the map has room for every plant, and can be zoomed and dra
   height: Side,
 ) {
   set_time_limit(120s)
-  plants = players.wander(number, tilt, 5).replay().meadow.plants
-  spots = plants.map(plant => plant.spot().point())
-  whole = Frame { width: F64(width), height: F64(height) }.whole_mountain()
+  spots = players.wander(number, tilt, 5).replay().meadow.sites()
+  whole = Frame { width: F64(width), height: F64(height) }.whole_mountain(spots)
   middle = whole.to_screen(whole.center)
   for spot in spots {
     // A blossom reaches this far from its spot.
@@ -38,14 +37,14 @@ test "in any window, the map has room for every plant, and can be zoomed and dra
       expect 0.0 < pixel.x < F64(width) and 0.0 < pixel.y < F64(height)
     }
 
-    closest = whole.moved(middle, middle.minus(whole.to_screen(spot)), 100.0)
+    closest = whole.moved(middle, middle.minus(whole.to_screen(spot)), 100.0, whole)
     expect closest.scale == closest_scale and closest.center.distance(spot) < 0.001
   }
 }
 
 test "zooming keeps the point under the pointer, and stops at the whole mountain" {
-  (whole, pixel, still) = (frame.whole_mountain(), Point(450.0, 100.0), Point(0.0, 0.0))
-  closer = whole.moved(pixel, still, 2.0)
+  (whole, pixel, still) = (frame.whole_mountain([]), Point(450.0, 100.0), Point(0.0, 0.0))
+  closer = whole.moved(pixel, still, 2.0, whole)
   expect closer.to_screen(whole.to_mountain(450.0, 100.0)).distance(pixel) < 0.001
-  expect closer.scale == 2.0 * whole.scale and closer.moved(pixel, still, 0.1) == whole
+  expect closer.scale == 2.0 * whole.scale and closer.moved(pixel, still, 0.1, whole) == whole
 }

@@ -116,6 +116,9 @@ pub fn Meadow.next_along(self, ids: [Int], from: Int, step: Int) -> Int? {
   in_line[(place + step).floor_mod(in_line.size)]
 }
 
+// Where each plant grew, by its id.
+pub fn Meadow.sites(self) -> List<Point> { @plants.map(plant => plant.spot().point()) }
+
 // Where the flowers are, or if there are none, where the seeds sleep.
 pub fn Meadow.extent(self) -> List<Point> {
   flowers = @flowers().map(id => @plants[id].spot().point())
