@@ -72,6 +72,15 @@ test "two tabs that each burst while the other's seeds are in the air end up wit
   expect one.texts(css(".notebook")) == other.texts(css(".notebook"))
 }
 
+test "a tab that has missed another's moves catches up, and doesn't save over them" {
+  set_time_limit(120s)
+  tab = open_game()
+  tab.store(:local, "journal", saves.past_the_summit, is_heard: false)
+  tab.click("Burst the seed head")
+  expect tab.stored(:local, "journal") == saves.past_the_summit
+  expect tab.is_visible("Autumn of year 30, on mountain 1")
+}
+
 test "with no flower left, the game goes on until the last sleeping seed dies" {
   set_time_limit(120s)
   whole = Player.contrary.record(1)
