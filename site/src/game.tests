@@ -81,6 +81,39 @@ test "a tab that has missed another's moves catches up, and doesn't save over th
   expect tab.is_visible("Autumn of year 30, on mountain 1")
 }
 
+test "whatever was saved without this tab's hearing of it, playing on only adds to that" {
+  set_time_limit(180s)
+  other_move = Aim { ..playing.opening, throw: Throw { kind: :heavy, tilt: 20, burst: 70 } }
+  elsewhere = each(
+    Journal { moves: [playing.opening, other_move] },
+    Journal { moves: [other_move] },
+    Journal { mountain: 2, moves: [playing.opening] },
+    Journal {},
+  )
+  tab = open_saved(Journal { moves: [playing.opening] })
+  tab.store(:local, "journal", json.encode(elsewhere), is_heard: false)
+  for key in ["b", "escape", "b", "escape"] { tab.press(key) }
+  kept = json.decode<Journal>(tab.stored(:local, "journal") else "")
+  expect kept.moves.size > elsewhere.moves.size
+  expect Journal { ..kept, moves: kept.moves[..elsewhere.moves.size] } == elsewhere
+  meadow = kept.replay().meadow
+  expect tab.is_visible("Autumn of year {kept.moves.size + 1}, on mountain {kept.mountain}")
+  expect tab.texts(css(".census dd"))[..2] == ["{meadow.flowers().size}", "{meadow.sleeping.size}"]
+}
+
+test "while storage is full the game goes on and says so, and it's all saved once there's room" {
+  set_time_limit(120s)
+  tab = open_saved(Journal { moves: [playing.opening] })
+  tab.set_storage_full(true)
+  for _ in 0..2 { burst(tab) }
+  expect tab.is_visible("Autumn of year 4, on mountain 1")
+  expect tab.has_text(css("body"), "couldn't be saved")
+  tab.set_storage_full(false)
+  burst(tab)
+  tab.reload()
+  expect tab.is_visible("Autumn of year 5, on mountain 1")
+}
+
 test "with no flower left, the game goes on until the last sleeping seed dies" {
   set_time_limit(120s)
   whole = Player.contrary.record(1)
