@@ -75,10 +75,23 @@ pub fn pass_year() {
   var after = copy @now
   move = @head.map(id => Aim { head: id, throw: @throw })
   turn = after.pass_year(move)
-  @history.moves.push(move)
-  @saved.set(@history)
+  save(move) catch Outdated {} { return }
   @passing = Passage { after, turn }
   @seconds_passed = 0.0
+}
+
+type Outdated {}
+
+// A tab that was frozen may have missed another's moves. If so this saves nothing, and the slot
+// reports an outside change, which brings the game up to date.
+fn save(move: Aim?) {
+  (known, longer) = (copy @saved.value, Journal { ..@history, moves: @history.moves + [move] })
+  @saved.change(newest => {
+    if newest != known { fail Outdated {} }
+    newest = copy longer
+  })
+
+  @history = longer
 }
 
 pub fn advance(seconds: F64) {
