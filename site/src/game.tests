@@ -1,5 +1,5 @@
 import json
-import test_tabs { css, wait }
+import test_tabs { css, role, wait }
 import ./playing { burst, close_up, color_at, open_game, open_saved, open_saved_text }
 import ./rules/players { Player }
 import ./rules/saves
@@ -112,6 +112,16 @@ test "while storage is full the game goes on and says so, and it's all saved onc
   burst(tab)
   tab.reload()
   expect tab.is_visible("Autumn of year 5, on mountain 1")
+}
+
+test "a save that can only be opened in part says so" {
+  set_time_limit(120s)
+  tab = open_saved_text(saves.past_the_summit.replace(`"head":38,`, `"head":0,`))
+  expect tab.is_visible("Autumn of year 4, on mountain 1")
+  expect tab.texts(role(:alert)) == [
+    "Your meadow was saved in year 30, but could only be opened as far as year 4. "
+      + "Playing on will replace that save.",
+  ]
 }
 
 test "with no flower left, the game goes on until the last sleeping seed dies" {
