@@ -124,6 +124,30 @@ test "a save that can only be opened in part says so" {
   ]
 }
 
+test "there's a warning just while playing on would replace a save that wasn't all opened" {
+  set_time_limit(180s)
+  whole = json.encode(Journal { moves: [playing.opening, playing.opening] })
+  texts: List<Text> = [
+    whole,
+    "nonsense",
+    whole[..whole.size - 1],
+    whole.replace("light", "winged"),
+    whole.replace(`"burst":50`, `"burst":500`),
+    whole.replace(`"head":0`, `"head":1`),
+    whole.replace("]", ",null]"),
+  ]
+  tab = open_game()
+  expect tab.count(role(:alert)) == 0
+  for save in texts {
+    tab.store(:local, "journal", save)
+    expect tab.count(role(:alert)) == Int(save != whole)
+    tab.reload()
+    expect tab.count(role(:alert)) == Int(save != whole) and tab.stored(:local, "journal") == save
+    burst(tab)
+    expect tab.count(role(:alert)) == 0
+  }
+}
+
 test "with no flower left, the game goes on until the last sleeping seed dies" {
   set_time_limit(120s)
   whole = Player.contrary.record(1)
