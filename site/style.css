@@ -142,6 +142,6 @@
   .sliders { grid-template-columns: 1fr 1fr; gap: 16px; }
 
   /* What a turn needs comes first, so that it takes no scrolling. */
-  .notebook header { order: -2; }
+  .notebook :is(header, .alert) { order: -2; }
   .notebook section, .go, .kinds { order: -1; }
 }

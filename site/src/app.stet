@@ -19,6 +19,7 @@ view Page() {
         <h1>"A Meadow Walks Uphill"</h1>
         <p class="date">"Autumn of year {game.now.year}, on mountain {game.now.mountain.number}"</p>
       </header>
+      <SaveWarning/>
       <Census/>
       if atlas.is_open {
         <Chronicle on.retry={@is_planting = true}/>
@@ -34,6 +35,19 @@ view Page() {
     if @is_reading { <Guide on.close={@is_reading = false}/> }
     if @is_planting { <NewMeadow on.close={@is_planting = false}/> }
   </main>
+}
+
+view SaveWarning() {
+  if game.is_save_unreadable {
+    <p class="alert warning" role="alert">
+      "Your saved meadow couldn't be read. Playing on will replace that save."
+    </p>
+  } else if game.year_not_reached is some(year) {
+    <p class="alert warning" role="alert">
+      "Your meadow was saved in year {year}, but could only be opened as far as year {game.now.year}. "
+      "Playing on will replace that save."
+    </p>
+  }
 }
 
 view Census() {

@@ -25,6 +25,10 @@ pub var passing: Passage? = none
 pub var seconds_passed = 0.0
 pub var last_fates: List<Fate> = []
 
+// The year in which the game was saved, if the rules refused a move before that.
+pub var year_not_reached: Int? = none
+pub live is_save_unreadable = @saved.is_unreadable
+
 pub live can_play = @passing is none and @now.has_living_seed()
 pub live weather = @now.weather(@now.year)
 pub live next_spring = @now.weather(@now.year + 1)
@@ -42,6 +46,7 @@ pub fn start(number: MountainNumber) {
 fn load(record: Journal) {
   replay = record.replay()
   @history = replay.journal
+  @year_not_reached = if @history == record { none } else { record.moves.size + 1 }
   @throw = @history.moves.filter_map(move => move?.throw).last() else first_throw
   enter_autumn(replay.meadow, replay.last_fates)
 }
@@ -92,6 +97,7 @@ fn save(move: Aim?) {
   })
 
   @history = longer
+  @year_not_reached = none
 }
 
 pub fn advance(seconds: F64) {
