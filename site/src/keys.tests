@@ -1,5 +1,7 @@
-import test_tabs { css }
-import ./playing { open_game }
+import test_tabs { css, wait }
+import ./playing { is_near, open_game, whole_map }
+import ./rules/meadow { Meadow }
+import ./rules/mountain { home }
 
 with test_tabs
 
@@ -27,4 +29,16 @@ test "nothing bursts behind the map or the guide, and a slider keeps its own arr
   expect tab.is_visible("Burst the seed head")
   tab.press_in("Burst", "right")
   expect tab.texts(css(".sliders b")) == ["straight uphill", "51%"]
+}
+
+test "an arrow key moves the zoomed map by a tenth of the view" {
+  set_time_limit(120s)
+  (tab, whole) = (open_game(), whole_map(Meadow(1)))
+  tab.set_reduced_motion(true)
+  tab.press("m")
+  tab.press_in("Zoom in", "enter")
+  tab.press("left")
+  wait(500ms)
+  pixel = whole.to_screen(home.point())
+  expect is_near(tab.color_at(css("canvas"), pixel.x + 94.0, pixel.y), 0xfff3b8)
 }
