@@ -1,7 +1,10 @@
-import test_tabs { css, wait }
-import ./playing { is_near, open_game, whole_map }
+import test_tabs { BrowserTab, css, wait }
+import ./paint/camera { Camera }
+import ./playing { color_at, is_near, open_game, open_saved, whole_map }
 import ./rules/meadow { Meadow }
 import ./rules/mountain { home }
+import ./rules/players
+import ./rules/spot { Point }
 
 with test_tabs
 
@@ -41,4 +44,46 @@ test "an arrow key moves the zoomed map by a tenth of the view" {
   wait(500ms)
   pixel = whole.to_screen(home.point())
   expect is_near(tab.color_at(css("canvas"), pixel.x + 94.0, pixel.y), 0xfff3b8)
+}
+
+test "by keyboard alone, the flowers at each edge of a meadow can be seen at the closest zoom" {
+  set_time_limit(120s)
+  saved = players.wander(1, 80, 2)
+  (tab, meadow) = (open_saved(saved), saved.replay().meadow)
+  tab.set_reduced_motion(true)
+  tab.press("m")
+  while not tab.is_disabled("Zoom in") { tab.press_in("Zoom in", "enter") }
+  whole = whole_map(meadow)
+  top = meadow.sites()[meadow.highest_flower() else 0]
+  var camera = whole.moved(whole.to_screen(top), Point(0.0, 0.0), 100.0, whole)
+  for way in [180.0, 90.0, 0.0, -90.0] {
+    flower = meadow.extent().max_by(at => at.dot(Point.toward(way, 1.0))) else panic("no flower")
+    camera = steer_map(tab, camera, flower)
+    expect is_near(color_at(tab, camera, flower), 0xfff3b8)
+  }
+
+  // The year's slider and the list keep their own arrow keys.
+  tab.press_in("Year", "left")
+  expect tab.texts(css(".timeline b")) == ["Year 2"]
+  tab.press_in("This flower's line", "down")
+  wait(500ms)
+  expect is_near(color_at(tab, camera, home.point()), 0xfff3b8)
+}
+
+// Presses the arrow keys until the target is as near the middle as they can bring it.
+fn steer_map(tab: BrowserTab, camera: Camera, target: Point) -> Camera {
+  step = Point(camera.frame.width, camera.frame.height).times(0.1 / camera.scale)
+  away = target.minus(camera.center)
+  presses = Point(away.x / step.x, away.y / step.y).spot()
+  for _ in 0..presses.x.abs() {
+    tab.press(if presses.x < 0 { "left" } else { "right" })
+  }
+
+  for _ in 0..presses.y.abs() {
+    tab.press(if presses.y < 0 { "down" } else { "up" })
+  }
+
+  wait(500ms)
+  moved = Point(F64(presses.x) * step.x, F64(presses.y) * step.y)
+  Camera { ..camera, center: camera.center.plus(moved) }
 }
