@@ -3,6 +3,7 @@ import browser
 import icons { Icon }
 import ./atlas
 import ./game
+import ./keys
 import ./picker { Picker }
 import ./words
 
@@ -23,7 +24,12 @@ pub view Chronicle(on.retry) {
       count={atlas.family.flowers.size}
       on.step={atlas.trace_next(value)}
     />
-    <ol class="forebears" tabindex="0" aria-label="This flower's line">
+    <ol
+      class="forebears"
+      tabindex="0"
+      aria-label="This flower's line"
+      on.keydown={keys.keep_arrows(event)}
+    >
       for id in atlas.traced {
         plant = game.now.plants.get(id) else continue
         <li style.border-color="hsl({plant.hue()} 75% 62%)">
@@ -45,6 +51,7 @@ view Timeline() {
       max={game.now.year}
       value={atlas.year}
       on.input={atlas.show_year(value)}
+      on.keydown={keys.keep_arrows(event)}
     />
     <button class="icon small" aria-label="Replay the climb" on.click={atlas.replay()}>
       <Icon name={icons.play}/>

@@ -1,5 +1,6 @@
 // The controls for this autumn's throw.
 import ./game
+import ./keys
 import ./picker { Picker }
 import ./rules/flight { Throw }
 import ./rules/seed { Conditions, Kind }
@@ -51,8 +52,7 @@ view SeedPicker() {
 }
 
 view Sliders() {
-  // A slider that has the focus keeps the arrow keys for itself.
-  <div class="sliders" on.keydown={if event.key.starts_with("Arrow") { event.stop_propagation() }}>
+  <div class="sliders" on.keydown={keys.keep_arrows(event)}>
     <label>
       <span>"Tilt" <b class="tilt">{words.tilt(game.throw.tilt)}</b></span>
       <input

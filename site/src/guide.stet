@@ -45,6 +45,7 @@ pub view Guide(on.close) {
     <details>
       <summary>"Keys"</summary>
       <shortcuts.Sheet commands={keys.commands}/>
+      <shortcuts.Sheet commands={keys.map_commands}/>
     </details>
   </dialog.Dialog>
 }

@@ -3,8 +3,17 @@ import widgets/shortcuts { Command }
 import ./atlas
 import ./game
 import ./rules/flight { Throw }
+import ./stage
 
-pub type Action = tilt(Int) | strengthen(Int) | swap_seeds | pick(Int) | burst | skip | map
+pub type Action =
+  | tilt(Int)
+  | strengthen(Int)
+  | swap_seeds
+  | pick(Int)
+  | burst
+  | skip
+  | map
+  | look(Int, Int)
 
 pub const commands: List<Command<Action>> = [
   Command { id: :tilt(-5), label: "Tilt left", keys: "left" },
@@ -19,17 +28,31 @@ pub const commands: List<Command<Action>> = [
   Command { id: :map, label: "Open or close the map", keys: "m" },
 ]
 
+// These take over the arrow keys while the map is zoomed in.
+pub const map_commands: List<Command<Action>> = [
+  Command { id: :look(-1, 0), label: "Look left on the zoomed map", keys: "left" },
+  Command { id: :look(1, 0), label: "Look right on the zoomed map", keys: "right" },
+  Command { id: :look(0, 1), label: "Look up on the zoomed map", keys: "up" },
+  Command { id: :look(0, -1), label: "Look down on the zoomed map", keys: "down" },
+]
+
 var listener = shortcuts.Listener()
 
 pub fn press(event: KeyEvent) {
-  usable = commands.filter(command => applies(command.id))
+  usable = (commands + map_commands).filter(command => applies(command.id))
   if @listener.press(event, usable) is some(chosen) { perform(chosen) }
+}
+
+// A slider or a list that has the focus keeps the arrow keys for itself.
+pub fn keep_arrows(event: KeyEvent) {
+  if event.key.starts_with("Arrow") { event.stop_propagation() }
 }
 
 fn applies(chosen: Action) -> Bool {
   match chosen {
     :skip => game.passing is not none
     :map | :pick(_) => game.passing is none
+    :look(_, _) => atlas.zoomed is not none
     else => game.can_play and not atlas.is_open
   }
 }
@@ -46,5 +69,6 @@ fn perform(chosen: Action) {
     :burst => game.pass_year()
     :skip => game.finish_year()
     :map => if atlas.is_open { atlas.close() } else { atlas.open() }
+    :look(right, up) => stage.look(right, up)
   }
 }

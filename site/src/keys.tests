@@ -70,6 +70,14 @@ test "by keyboard alone, the flowers at each edge of a meadow can be seen at the
   expect is_near(color_at(tab, camera, home.point()), 0xfff3b8)
 }
 
+test "the guide lists every key" {
+  set_time_limit(120s)
+  tab = open_game()
+  tab.click("How to play")
+  tab.click("Keys")
+  expect tab.texts(css(".guide dt")) == (commands + map_commands).map(command => command.label)
+}
+
 // Presses the arrow keys until the target is as near the middle as they can bring it.
 fn steer_map(tab: BrowserTab, camera: Camera, target: Point) -> Camera {
   step = Point(camera.frame.width, camera.frame.height).times(0.1 / camera.scale)

@@ -85,6 +85,13 @@ fn move_map(motion: gestures.Motion) {
   @lens = atlas.view_in(frame)
 }
 
+// Moves the map's view by so many tenths of the frame.
+pub fn look(right: Int, up: Int) {
+  frame = @lens?.frame else return
+  (dx, dy) = (-0.1 * F64(right) * frame.width, 0.1 * F64(up) * frame.height)
+  move_map(gestures.Motion { x: 0.0, y: 0.0, dx, dy })
+}
+
 // The buttons zoom about the flower that's being traced.
 fn zoom(factor: F64) {
   frame = @lens?.frame else return
