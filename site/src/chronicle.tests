@@ -4,6 +4,7 @@ import ./playing {
   burst, click_at, color_at, is_near, open_saved, open_saved_text, point_at, settle, whole_map,
 }
 import ./rules/lineage
+import ./rules/mountain { home }
 import ./rules/players { Player }
 import ./rules/journal { Journal }
 import ./rules/saves
@@ -160,6 +161,24 @@ test "on a tablet, the map shows a flower that has strayed far to one side" {
   stray = meadow.extent().max_by(point => point.x) else panic("no flower")
   expect stray.x > 600.0 and is_in_view(camera, stray)
   expect is_near(color_at(tab, camera, stray), 0xfff3b8)
+}
+
+test "once the traced flower has been dragged out of view, Zoom in stays on what's in view" {
+  set_time_limit(120s)
+  saved = Journal { moves: Player.careful.record(1).moves[..12] }
+  (tab, meadow) = (open_saved(saved), saved.replay().meadow)
+  tab.set_reduced_motion(true)
+  tab.click("Map")
+  tab.click("Zoom in")
+  wait(500ms)
+  (whole, top) = (whole_map(meadow), meadow.sites()[meadow.highest_flower() else 0])
+  zoomed = whole.moved(whole.to_screen(top), Point(0.0, 0.0), 2.0, whole)
+  camera = drag_map(tab, zoomed, Point(0.0, 150.0))
+  camera_after = Camera { ..camera, scale: 2.0 * camera.scale }
+  expect not is_in_view(camera, top)
+  tab.click("Zoom in")
+  wait(500ms)
+  expect is_near(color_at(tab, camera_after, home.point()), 0xfff3b8)
 }
 
 // Drags the map until it's centered here.
