@@ -95,7 +95,7 @@ pub fn look(right: Int, up: Int) {
 // The buttons zoom about the flower that's being traced.
 fn zoom(factor: F64) {
   frame = @lens?.frame else return
-  pixel = atlas.view_in(frame).to_screen(game.now.plants[atlas.traced[0]].spot().point())
+  pixel = atlas.view_in(frame).pivot(game.now.plants[atlas.traced[0]].spot().point())
   atlas.move(frame, pixel, Point(0.0, 0.0), factor)
 }
 

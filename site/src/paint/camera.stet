@@ -41,6 +41,9 @@ pub fn Camera.moved(self, pixel: Point, shift: Point, factor: F64, whole: Camera
   Camera { ..self, scale, center: bounded }
 }
 
+// The pixel to hold still when zooming with this point in mind.
+pub fn Camera.pivot(self, point: Point) -> Point { @to_screen(point) }
+
 // Shows the mountain from foot to peak, with enough of its flanks to take in these points.
 pub fn Frame.whole_mountain(self, points: [Point]) -> Camera {
   farthest = points.map(point => point.x.abs()).max() else 0.0

@@ -11,11 +11,9 @@ test "uphill is up the screen" {
 }
 
 test "a close-up leaves nothing out" (places: List<(i8, u8)>, year: u8) {
-  points = places.map(((x, y)) => Point(5.0 * F64(x), 4.0 * F64(y)))
+  points = places.map(on_the_slope)
   camera = frame.close_up(points, Weather(1, Int(year) + 1))
-  for pixel in points.map(point => camera.to_screen(point)) {
-    expect 0.0 < pixel.x < 800.0 and 0.0 < pixel.y < 600.0
-  }
+  for point in points { expect is_on_screen(camera.to_screen(point)) }
 }
 
 type Side = Int where 150 <= it <= 2500
@@ -48,3 +46,25 @@ test "zooming keeps the point under the pointer, and stops at the whole mountain
   expect closer.to_screen(whole.to_mountain(450.0, 100.0)).distance(pixel) < 0.001
   expect closer.scale == 2.0 * whole.scale and closer.moved(pixel, still, 0.1, whole) == whole
 }
+
+test "zooming in shows only land that was in view, and keeps the flower if that was" (
+  center: (i8, u8),
+  flower: (i8, u8),
+) {
+  (whole, still) = (frame.whole_mountain([]), Point(0.0, 0.0))
+  before = Camera { frame, center: on_the_slope(center), scale: each(0.5, 1.0, 2.0) }
+  point = on_the_slope(flower)
+  after = before.moved(before.pivot(point), still, 2.0, whole)
+  expect after.scale > before.scale
+  for corner in [after.to_mountain(1.0, 1.0), after.to_mountain(799.0, 599.0)] {
+    expect is_on_screen(before.to_screen(corner))
+  }
+
+  if is_on_screen(before.to_screen(point)) {
+    expect after.to_screen(point).distance(before.to_screen(point)) < 0.001
+  }
+}
+
+fn on_the_slope(place: (i8, u8)) -> Point { Point(5.0 * F64(place.0), 4.0 * F64(place.1)) }
+
+fn is_on_screen(pixel: Point) -> Bool { 0.0 < pixel.x < 800.0 and 0.0 < pixel.y < 600.0 }
