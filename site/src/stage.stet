@@ -92,7 +92,7 @@ pub fn look(right: Int, up: Int) {
   move_map(gestures.Motion { x: 0.0, y: 0.0, dx, dy })
 }
 
-// The buttons zoom about the flower that's being traced.
+// The buttons zoom about the flower that's being traced, while it's in view.
 fn zoom(factor: F64) {
   frame = @lens?.frame else return
   pixel = atlas.view_in(frame).pivot(game.now.plants[atlas.traced[0]].spot().point())

@@ -41,8 +41,12 @@ pub fn Camera.moved(self, pixel: Point, shift: Point, factor: F64, whole: Camera
   Camera { ..self, scale, center: bounded }
 }
 
-// The pixel to hold still when zooming with this point in mind.
-pub fn Camera.pivot(self, point: Point) -> Point { @to_screen(point) }
+// The pixel to hold still in a zoom. It's this point's, or the middle if that's out of view.
+pub fn Camera.pivot(self, point: Point) -> Point {
+  pixel = @to_screen(point)
+  is_in_view = 0.0 < pixel.x < @frame.width and 0.0 < pixel.y < @frame.height
+  if is_in_view { pixel } else { @to_screen(@center) }
+}
 
 // Shows the mountain from foot to peak, with enough of its flanks to take in these points.
 pub fn Frame.whole_mountain(self, points: [Point]) -> Camera {
