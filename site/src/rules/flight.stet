@@ -96,7 +96,7 @@ type Body { point: Point, velocity: Point }
 // Rolls until the seed has gone this many steps without touching a stone, or its time is up.
 fn Body.roll(edit self, steps: Int, stones: [Circle]) -> List<Step> {
   // No roll lasts more than three seconds.
-  claim result.size <= 3 * 30
+  claim result.size <= 3 * 30 and steps_a_second == 30.0
 
   var path = List<Step>(), steps_left = steps
   while steps_left > 0 and path.size < longest_roll {
