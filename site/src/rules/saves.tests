@@ -3,6 +3,9 @@
 // players already have. Don't record them again to get it to pass.
 import crc { crc32 }
 import json
+import random
+import ./autumn { Aim }
+import ./flight { Throw }
 import ./journal { Journal }
 import ./meadow { Meadow }
 import ./seed { Seed }
@@ -34,6 +37,31 @@ test "an old save gives the same plants and seeds as it always did, in every yea
 test "a game is still written as it was in an old save" {
   save = each(past_the_summit, died_out)
   expect json.encode(json.decode<Journal>(save).replay().journal) == save.replace("\n", "")
+}
+
+// The two saves see little of two mountains, so this also throws every way on a hundred more.
+test "the same throws on a hundred other mountains give what they always did" {
+  set_time_limit(120s)
+  games = List.filled_by(100, i => play_at_random(2 + 100 * i))
+  expect crc32(0, games.join("\n")) == 0x6d69629b
+}
+
+// Returns each year's census. Most throws go up the slope, which keeps the game going.
+fn play_at_random(number: Int) -> Text {
+  var dice = random.new(number), meadow = Meadow(number), years = ""
+  while meadow.has_living_seed() and meadow.year < 20 {
+    widest = if dice.chance(0.25) { 180 } else { 40 }
+    throw = Throw {
+      kind: if dice.chance(0.7) { :light } else { :heavy },
+      tilt: dice.between(-widest, widest),
+      burst: dice.between(10, 100),
+    }
+
+    _ = meadow.pass_year(meadow.highest_flower().map(head => Aim { head, throw }))
+    years.add("{census(meadow)}\n")
+  }
+
+  years
 }
 
 // The checksum covers all that's known of every plant and every sleeping seed.
