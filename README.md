@@ -8,6 +8,13 @@ Then open the address that it prints. Stet's pages are experimental, and this on
 
 Click a flower to choose it, drag to set its tilt and burst, choose 24 light seeds or 6 heavy ones, and burst it. The map traces every living flower back to the first, and can replay the climb. "How to play" has the legend and the keys. The game is saved in the browser, and a mountain's number settles its land and weather.
 
+## Questions for the owner
+
+- **Should a seedling that has lost still crowd out its neighbors?** Today it does. In a row of three, the best fed kills the second, and the second kills the third, though no flower ends up near it. That's about one in nine of the seedlings that are crowded out. The alternative is that only a seedling that blooms can crowd another, which would change every saved meadow.
+- **Must a saved meadow outlast a change to the rules?** A save is its moves, with no version. After a retuning, it would open as a different meadow, with a warning only if one of its moves is refused. The alternative is to save the plants and seeds themselves.
+- **Must a save outlast a crash of the browser?** Today that can undo the last minute of play. The alternative is Stet's `:unsent` storage, to which existing saves would have to be moved.
+- **How long should a game go on past the summit?** There's no limit, but opening a save plays all its years again, and the map draws every plant that ever grew. At year 120, a machine with no GPU took two seconds to open it, and drew the map about ten times a second.
+
 ## Where the brief left room
 
 - The first flower is the one plant that has no parent.
@@ -17,6 +24,7 @@ Click a flower to choose it, drag to set its tilt and burst, choose 24 light see
 - Seedlings that are less than 13 m apart are crowded. One blooms only if it beats every seedling that near, and a tie goes to the seed that was released first. A seed that near to a grown plant sleeps.
 - A seed rolls for three seconds at most, and then lies where it is. No roll on a real mountain is known to come near that.
 - A flower's color is its parent's, slightly changed.
+- All of a browser's tabs share one game. A burst in a tab that has missed another's moves is dropped, and that tab catches up.
 
 ## The rules that it keeps
 
@@ -40,11 +48,12 @@ These are only tested:
 
 - Which soil, shade, height and temperature a spot has. The proofs take those as they're given.
 - How seeds fly, drift and bounce, and that they go where they're aimed. That a seed stops before its time is up, and never inside a stone, is tried from beside every stone of generated mountains.
-- That a saved game comes back as the same meadow. It's saved as its moves, so a change to the rules would change it. To catch that, site/src/rules/saves has two whole games, with a checksum of their plants and seeds in every year. A change that touches neither game would get past them.
-- That a careful player wins mountains 1 to 6, and a careless one loses them. It isn't known that every mountain can be won.
+- That a saved game comes back as the same meadow. It's saved as its moves, so a change to the rules would change it. To catch that, site/src/rules/saves has two whole games, with a checksum of their plants and seeds in every year, and one more checksum covers random play on a hundred other mountains. A change that touches none of those games would get past them.
+- That a careful player wins mountains 1 to 6, and a careless one loses them. A search that was run once, and isn't among the tests, found a way to win each of the 9,999.
+- That the map has room for every plant, in a window of any shape.
 - What the page shows and does, including which move it plays and saves, which year it asks the map for, and which flowers and lines it then draws. The tests read its words, and sample the canvas's pixels, in Chromium.
 
-The ranges of a save's mountain number, tilts and bursts are checked as it's read. If it can't be read, a new game begins.
+The ranges of a save's mountain number, tilts and bursts are checked as it's read. If it can't be read, the page opens on a new game. Then, or if it can only be followed partway, the page warns that playing on will replace it.
 
 ## The code
 
