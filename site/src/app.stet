@@ -44,8 +44,8 @@ view SaveWarning() {
     </p>
   } else if game.year_not_reached is some(year) {
     <p class="alert warning" role="alert">
-      "Your meadow was saved in year {year}, but could only be opened as far as year {game.now.year}. "
-      "Playing on will replace that save."
+      "Your meadow was saved in year {year}, but could only be opened as far as year "
+      "{game.now.year}. Playing on will replace that save."
     </p>
   }
 }
