@@ -39,6 +39,16 @@ test "a save with a number that's out of range can't be read" {
   expect json.try_decode<Journal>(saves.past_the_summit.replace(good, bad)) is none
 }
 
+test "a real save with one character changed is either refused or followed" (at: u16, pick: u8) {
+  set_time_limit(120s)
+  characters = `0123456789-,"]}`
+  var damaged: List<u8> = copy saves.died_out.bytes
+  damaged[Int(at) % damaged.size] = characters[Int(pick) % characters.size]
+  saved = json.try_decode<Journal>(damaged.utf8_lossy()) else return
+  replay = saved.replay()
+  expect replay.journal.replay() == replay
+}
+
 test "a journal is only followed as far as the rules allow" {
   throw = Throw { kind: :light, tilt: 0, burst: 50 }
   moves = [0, 500, 0].map(head => some(Aim { head, throw }))
