@@ -8,12 +8,24 @@ Then open the address that it prints. Stet's pages are experimental, and this on
 
 Click a flower to choose it, drag to set its tilt and burst, choose 24 light seeds or 6 heavy ones, and burst it. The map traces every living flower back to the first, and can replay the climb. "How to play" has the legend and the keys. The game is saved in the browser, and a mountain's number settles its land and weather.
 
-## Questions for the owner
+## What the owner has settled
 
-- **Should a seedling that has lost still crowd out its neighbors?** Today it does. In a row of three, the best fed kills the second, and the second kills the third, though no flower ends up near it. That's about one in nine of the seedlings that are crowded out. The alternative is that only a seedling that blooms can crowd another, which would change every saved meadow.
-- **Must a saved meadow outlast a change to the rules?** A save is its moves, with no version. After a retuning, it would open as a different meadow, with a warning only if one of its moves is refused. The alternative is to save the plants and seeds themselves.
-- **Must a save outlast a crash of the browser?** Today that can undo the last minute of play. The alternative is Stet's `:unsent` storage, to which existing saves would have to be moved.
-- **How long should a game go on past the summit?** There's no limit, but opening a save plays all its years again, and the map draws every plant that ever grew. At year 120, a machine with no GPU took two seconds to open it, and drew the map about ten times a second.
+- A seedling that has lost still crowds its neighbors. In a row of three, the best fed kills the second, and the second kills the third.
+- Every old save must go on giving the same meadow. So saves stay as moves, with no version, and no change may alter how a game plays out.
+- A crash of the browser may lose the last minute of play.
+- Play past the summit has no limit.
+
+## Reading the sleeping seeds
+
+A seed's **chance** is the first spring left in its life when its spot meets its needs, and no flower now growing will still be standing near enough to keep it asleep. That counts flowers' deaths by age and by heat, ignores seedlings still to come, and is worked out afresh each autumn. A seed with no chance has one reason, the first that fits: poor soil, shade, too cold in every spring that it has left, too warm in every one, or no room.
+
+- **The slope** gives a sleeper one of three looks: a chance next spring, a later chance, or none. Any sleeper can be chosen and read, which never changes the throw or the chosen head.
+- **The notebook** counts the sleepers by the year of their chance, and the rest by reason, leaving out zeros. The counts never push the burst button out of view.
+- **The outlook** gives the chance or reason of a seed that stopped at the middle of the ring this autumn, or says that it would be lost off dry land.
+- **The report** begins with what became of the aimed head's 24 or 6 seeds, unless the year had no throw.
+- **When nothing is in flower,** the page gives the year of the next bloom, or if there will be none, the year in which the last seed dies.
+
+The forecast must never lie. Whatever is thrown, a sleeper sprouts next spring just when that's its chance, and never before its chance, or at all if it has none. The year that's given when nothing is in flower must come true.
 
 ## Where the brief left room
 
