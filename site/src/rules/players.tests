@@ -1,6 +1,6 @@
 // Ways to play a whole game, for other tests to use.
 import ./autumn { Aim }
-import ./flight { Throw, Tilt }
+import ./flight { Burst, Throw, Tilt }
 import ./journal { Journal }
 import ./meadow { Meadow }
 import ./seed { Conditions, Kind }
@@ -43,6 +43,19 @@ pub fn wander(number: Int, tilt: Tilt, years: Int) -> Journal {
   while meadow.has_living_seed() and meadow.year <= years {
     head = meadow.flowers().max_by(id => meadow.plants[id].spot().point().dot(throw.carry()))
     move = head.map(id => Aim { head: id, throw })
+    _ = meadow.pass_year(move)
+    journal.moves.push(move)
+  }
+
+  journal
+}
+
+// The game up to this year's autumn, if every throw is straight uphill from the highest flower.
+pub fn uphill_until(year: Int, number: Int, kind: Kind, burst: Burst) -> Journal {
+  var meadow = Meadow(number), journal = Journal { mountain: number }
+  throw = Throw { kind, tilt: 0, burst }
+  while meadow.year < year {
+    move = meadow.highest_flower().map(head => Aim { head, throw })
     _ = meadow.pass_year(move)
     journal.moves.push(move)
   }

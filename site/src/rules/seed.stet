@@ -16,6 +16,9 @@ pub Kind is Json
 // the color that its flower will have, in degrees.
 pub data Seed { parent: Int, kind: Kind, food: Int, hue: Int, fell: Int, spot: Spot }
 
+// The year of the last spring in which it can sprout. If it doesn't, that's when it dies.
+pub fn Seed.last_spring(self) -> Int { @fell + @kind.springs }
+
 // What a spot offers in one year.
 pub data Conditions { ground: Ground, light: Light, temperature: Int }
 

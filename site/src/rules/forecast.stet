@@ -1,0 +1,110 @@
+// What lies ahead of a seed in the soil, as far as this autumn can tell.
+import ./climate { Weather }
+import ./meadow { Meadow, is_open_to }
+import ./plant { Plant }
+import ./seed { Conditions, Kind, Lack, Seed }
+import ./spot { Spot }
+
+// The year of a seed's chance, or the reason that it has none. One that lacks land is lost.
+pub type Prospect = chance(Int) | no_chance(Lack)
+
+pub fn Prospect.year(self) -> Int? {
+  if self is :chance(year) { year } else { none }
+}
+
+// A seed's chance is the first spring left in its life in which its spot is open to it.
+pub spec fn is_foreseen(
+  prospect: Prospect,
+  kind: Kind,
+  spot: Spot,
+  fell: Int,
+  now: Meadow,
+) -> Bool {
+  last = fell + if kind == :light { 5 } else { 3 }
+  match prospect {
+    :chance(year) => now.year < year <= last
+      and is_open_to(kind, spot, year, now.plants, now.mountain)
+      and is_shut_until(year - 1, kind, spot, now)
+    :no_chance(reason) =>
+      is_shut_until(last, kind, spot, now) and reason == first_reason(last, kind, spot, now)
+  }
+}
+
+spec fn is_shut_until(last: Int, kind: Kind, spot: Spot, now: Meadow) -> Bool {
+  every year: Int {
+    if now.year < year <= last { not is_open_to(kind, spot, year, now.plants, now.mountain) }
+  }
+}
+
+spec fn first_reason(last: Int, kind: Kind, spot: Spot, now: Meadow) -> Lack {
+  (ground, light) = (now.mountain.ground(spot), now.mountain.light(spot))
+  if ground is :water | :beyond { return :land }
+  if ground != :deep_soil and (kind, ground) != (:heavy, :thin_soil) { return :soil }
+  if light != :sun and (kind, light) != (:heavy, :half_shade) { return :light }
+  is_always_cold = every year: Int {
+    if now.year < year <= last { now.weather(year).temperature(spot) < 800 }
+  }
+
+  is_always_warm = every year: Int {
+    if now.year < year <= last { now.weather(year).temperature(spot) > 1000 }
+  }
+
+  if is_always_cold { :warmth } else if is_always_warm { :coolness } else { :room }
+}
+
+// Returns each sleeper's prospect, in the same order.
+pub fn of_sleepers(now: Meadow) -> List<Prospect> {
+  claim result.size == now.sleeping.size
+  claim every i, seed in now.sleeping {
+    is_foreseen(result[i], seed.kind, seed.spot, seed.fell, now)
+  }
+
+  growing = growing_in(now)
+  now.sleeping.map(seed => foresee(seed, growing, now))
+}
+
+// The prospect of a seed that stopped here this autumn.
+pub fn of_spot(now: Meadow, kind: Kind, spot: Spot) -> Prospect {
+  claim is_foreseen(result, kind, spot, now.year, now)
+
+  foresee(Seed { parent: 0, kind, food: 0, hue: 0, fell: now.year, spot }, growing_in(now), now)
+}
+
+// The flowers that will see another spring.
+fn growing_in(now: Meadow) -> List<Plant> { now.plants.filter(plant => plant.last_year > now.year) }
+
+fn foresee(seed: Seed, growing: [Plant], now: Meadow) -> Prospect {
+  proved require growing == growing_in(now) and now.year < seed.last_spring()
+  claim is_foreseen(result, seed.kind, seed.spot, seed.fell, now)
+
+  neighbors = growing.filter(plant => plant.spot().crowds(seed.spot))
+  here = Conditions(now.mountain, now.weather(now.year + 1), seed.spot)
+
+  // A lack is the reason only if it's the same in every spring.
+  var reason = here.lack(seed.kind) else :room
+  for year in now.year + 1..=seed.last_spring() {
+    lack =
+      Conditions { ..here, temperature: now.weather(year).temperature(seed.spot) }.lack(seed.kind)
+    if lack is none and neighbors.all(plant => plant.last_year < year) { return :chance(year) }
+    if lack != reason { reason = :room }
+  }
+
+  :no_chance(reason)
+}
+
+// How many seeds have each prospect. The chances come first, by year, and then the reasons.
+pub fn tally(prospects: [Prospect]) -> List<(Prospect, Int)> {
+  claim result.sum(row => row.1) == prospects.size
+  claim every row in result { 0 < row.1 == prospects.count(other => other == row.0) }
+
+  var counts = Map<Prospect, Int>()
+  for prospect in prospects { counts.get_or_insert(prospect, 0) += 1 }
+  counts.map((prospect, count) => (prospect, count)).sorted_by(row => rank(row.0))
+}
+
+fn rank(prospect: Prospect) -> (Int, Int) {
+  match prospect {
+    :chance(year) => (0, year)
+    :no_chance(reason) => (1, Int(reason))
+  }
+}

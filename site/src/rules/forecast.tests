@@ -1,0 +1,73 @@
+import ./autumn { Aim }
+import ./flight { Burst, Throw }
+import ./mountain { MountainNumber }
+import ./players
+
+// The ticket's games, in which every throw is straight uphill from the highest flower.
+fn autumn_of(year: Int, number: Int, kind: Kind, burst: Burst) -> Meadow {
+  players.uphill_until(year, number, kind, burst).replay().meadow
+}
+
+fn outlook_in(year: Int, number: Int, kind: Kind, burst: Burst) -> Prospect {
+  now = autumn_of(year, number, kind, burst)
+  root = now.sites()[now.highest_flower() else panic("no flower")]
+  ring = Throw { kind, tilt: 0, burst }.landing(root, now.weather(year).wind)
+  of_spot(now, kind, ring.center.spot())
+}
+
+fn counts_in(year: Int, number: Int, kind: Kind, burst: Burst) -> List<(Prospect, Int)> {
+  tally(of_sleepers(autumn_of(year, number, kind, burst)))
+}
+
+expect outlook_in(1, 1, :light, 100) == :chance(4)
+expect outlook_in(1, 1, :heavy, 100) == :chance(2)
+expect outlook_in(3, 3, :light, 100) == :chance(8)
+expect outlook_in(11, 9999, :light, 40) == :no_chance(:land)
+
+// The first flower stands through year 3, and the spot is too warm in year 4.
+expect outlook_in(1, 1, :heavy, 10) == :no_chance(:room)
+
+expect counts_in(1, 1, :light, 100) == []
+expect counts_in(2, 1, :heavy, 100) == [(:chance(3), 1)]
+expect counts_in(2, 1, :heavy, 10) == [(:no_chance(:room), 2)]
+
+expect counts_in(2, 1, :light, 100) == [
+  (:chance(3), 7), (:chance(4), 6), (:chance(5), 1), (:no_chance(:soil), 3),
+  (:no_chance(:light), 3),
+]
+
+expect counts_in(4, 3, :light, 100) == [
+  (:chance(6), 4), (:chance(8), 1),
+  (:no_chance(:soil), 37), (:no_chance(:light), 23), (:no_chance(:warmth), 3),
+  (:no_chance(:coolness), 2),
+]
+
+expect counts_in(12, 9999, :light, 40) == [
+  (:no_chance(:soil), 63), (:no_chance(:light), 8), (:no_chance(:coolness), 160),
+  (:no_chance(:room), 6),
+]
+
+// Each year's choice is a flower, by its place among that year's, and a throw.
+type Choices = List<(u8, Throw)> where it.size <= 25
+
+test "in any game, each seed sprouts as every forecast of it allowed" (
+  number: MountainNumber,
+  choices: Choices,
+) {
+  set_time_limit(120s)
+  var now = Meadow(number), foreseen = Map<Seed, List<Prospect>>()
+  for (place, throw) in choices {
+    if not now.has_living_seed() { break }
+    prospects = of_sleepers(now)
+    for i, seed in now.sleeping { foreseen.get_or_insert(seed, []).push(prospects[i]) }
+    ripe = now.flowers()
+    turn = now.pass_year(ripe.get(Int(place) % max(ripe.size, 1)).map(head => Aim { head, throw }))
+    for i, prospect in prospects {
+      has_sprouted = turn.fates[i] is :blooms | :crowded_out
+      expect has_sprouted == (prospect == :chance(now.year))
+      for earlier in foreseen.get(turn.seeds[i]) else panic("never foreseen") {
+        expect not has_sprouted or (earlier is :chance(year) and year <= now.year)
+      }
+    }
+  }
+}
