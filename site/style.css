@@ -114,7 +114,7 @@
 .outlook { padding: 9px 12px; border-radius: 10px; background: #f3e0c8; }
 .outlook b { color: #85390f; font-size: 0.82rem; }
 .outlook.good { background: #e0ebcd; b { color: #28591f; } }
-.outlook.cold { background: #dfe9f1; b { color: #2b5680; } }
+.outlook.later { background: #dfe9f1; b { color: #2b5680; } }
 
 .report { font: 1rem/1.4 var(--font-heading); }
 .go { min-height: 46px; font-size: 1rem; }

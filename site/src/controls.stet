@@ -3,6 +3,7 @@ import ./game
 import ./keys
 import ./picker { Picker }
 import ./rules/flight { Throw }
+import ./rules/forecast
 import ./rules/seed { Conditions, Kind }
 import ./rules/spot { Point }
 import ./words
@@ -80,11 +81,16 @@ view Sliders() {
 
 view Outlook(root: Point) {
   live middle = game.throw.landing(root, game.weather.wind).center.spot()
-  live lack = game.now.lack_next_spring(game.throw.kind, @middle)
+  live prospect = forecast.of_spot(game.now, game.throw.kind, @middle)
+  live is_next_spring = @prospect == :chance(game.now.year + 1)
 
-  <div class="outlook" class.good={@lack is none} class.cold={@lack == :warmth}>
+  <div
+    class="outlook"
+    class.good={@is_next_spring}
+    class.later={@prospect is :chance(_) and not @is_next_spring}
+  >
     <small>"Middle of the ring, next spring"</small>
     <p>{words.conditions(Conditions(game.now.mountain, game.next_spring, @middle))}</p>
-    <p><b>{words.outlook(@lack)}</b></p>
+    <p><b>{words.outlook(@prospect, game.now.year)}</b></p>
   </div>
 }

@@ -1,8 +1,9 @@
 import test_tabs { css }
 import ./playing {
-  burst, click_at, close_up, color_at, is_near, open_game, opening, point_at, settle,
+  burst, click_at, close_up, color_at, is_near, load, open_game, opening, point_at, settle,
 }
 import ./rules/meadow { Meadow }
+import ./rules/players
 
 with test_tabs
 
@@ -37,11 +38,26 @@ test "the ring and the outlook follow the controls" {
   expect is_near(color_at(tab, close_up(meadow), Point(8.0, -5.0)), 0x4a1730)
   expect meadow.weather(2).warming() == 13
   expect tab.texts(css(".outlook p"))
-    == ["Deep soil, sun, 10.18 °C", "Too warm for a seed to sprout."]
+    == ["Deep soil, sun, 10.18 °C", "A seed would have no chance: too warm."]
   tab.click(light_seeds)
   tab.type("Tilt", "0")
   tab.type("Burst", "80")
-  expect tab.is_visible("Too cold as yet. A seed would sleep.")
+  expect tab.is_visible("A seed would have its chance in year 3.")
+}
+
+test "the outlook gives the chance of a seed of the chosen kind, or says why it has none" {
+  set_time_limit(120s)
+  tab = open_game()
+  tab.type("Burst", "100")
+  expect tab.texts(css(".outlook b")) == ["A seed would have its chance in year 4."]
+  tab.click(heavy_seeds)
+  expect tab.texts(css(".outlook b")) == ["A seed would sprout next spring."]
+  tab.type("Burst", "10")
+  expect tab.texts(css(".outlook b")) == ["A seed would have no chance: no room."]
+  load(tab, players.uphill_until(3, 3, :light, 100))
+  expect tab.texts(css(".outlook b")) == ["A seed would have its chance in year 8."]
+  load(tab, players.uphill_until(11, 9999, :light, 40))
+  expect tab.texts(css(".outlook b")) == ["A seed would be lost, off dry land."]
 }
 
 test "the highest flower is offered, and a click or the arrows pick another" {

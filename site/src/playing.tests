@@ -32,6 +32,9 @@ pub fn open_saved_text(saved: Str) -> BrowserTab {
   tab
 }
 
+// Replaces the tab's game, as another tab's save would.
+pub fn load(tab: BrowserTab, saved: Journal) { tab.store(:local, "journal", json.encode(saved)) }
+
 // Gives the camera time to come to rest.
 pub fn settle() { wait(3s) }
 

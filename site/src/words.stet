@@ -1,5 +1,6 @@
 // The sentences and figures that the page shows.
 import ./rules/flight { Tilt }
+import ./rules/forecast { Prospect }
 import ./rules/lineage { Family }
 import ./rules/meadow { Meadow }
 import ./rules/plant { Plant }
@@ -53,14 +54,23 @@ pub fn conditions(here: Conditions) -> Text {
   "{ground_name(here.ground)}, {light_name(here.light)}, {degrees(here.temperature)}"
 }
 
-pub table outlook(lack: Lack?) -> Str {
-  none            => "A seed would sprout here."
-  some(:land)     => "A seed would be lost here."
-  some(:soil)     => "Too little soil for these seeds."
-  some(:light)    => "Too dark for these seeds."
-  some(:warmth)   => "Too cold as yet. A seed would sleep."
-  some(:coolness) => "Too warm for a seed to sprout."
-  some(:room)     => "A flower has this spot. A seed would sleep."
+table reason(lack: Lack) -> Str {
+  :land     => "no dry land"
+  :soil     => "poor soil"
+  :light    => "shade"
+  :warmth   => "too cold"
+  :coolness => "too warm"
+  :room     => "no room"
+}
+
+// Tells of a seed that stopped at the middle of the ring in this year's autumn.
+pub fn outlook(prospect: Prospect, this_year: Int) -> Text {
+  match prospect {
+    :chance(year) if year == this_year + 1 => "A seed would sprout next spring."
+    :chance(year) => "A seed would have its chance in year {year}."
+    :no_chance(:land) => "A seed would be lost, off dry land."
+    :no_chance(lack) => "A seed would have no chance: {reason(lack)}."
+  }
 }
 
 // Tells what became of the seeds last spring.

@@ -3,7 +3,7 @@ import ./autumn { Aim, Flight }
 import ./climate { Weather, summit_height }
 import ./mountain { Mountain, MountainNumber }
 import ./plant { Plant, lives_its_span }
-import ./seed { Conditions, Kind, Lack, Seed, meets_needs }
+import ./seed { Conditions, Kind, Seed, meets_needs }
 import ./spot { Point, Spot }
 import ./spring { Fate }
 
@@ -136,14 +136,6 @@ fn Meadow.standing(self) -> List<Spot> {
   }
 
   @flowers_in(@year + 1).map(id => @plants[id].spot())
-}
-
-// What a seed that stopped here this autumn would lack.
-pub fn Meadow.lack_next_spring(self, kind: Kind, spot: Spot) -> Lack? {
-  claim (result is none) == is_open_to(kind, spot, @year + 1, @plants, @mountain)
-
-  trial = Seed { parent: 0, kind, food: 0, hue: 0, fell: @year, spot }
-  spring.lack_of(trial, @standing(), @mountain, @weather(@year + 1))
 }
 
 // A seed is alive in every ripe head, and wherever one sleeps in the soil.
