@@ -117,7 +117,8 @@
 .outlook.later { background: #dfe9f1; b { color: #2b5680; } }
 
 .report { font: 1rem/1.4 var(--font-heading); }
-.go { min-height: 46px; font-size: 1rem; }
+/* Whatever comes before the button, it stays in view. */
+.go { position: sticky; bottom: 0; min-height: 46px; font-size: 1rem; }
 
 .chronicle { flex: 1; }
 .notebook .headline { color: var(--primary-text); font: 700 1.3rem/1.2 var(--font-heading); }
@@ -136,9 +137,13 @@
 
 @media (max-width: 720px) {
   .game { grid-template: 52dvh minmax(0, 1fr) / minmax(0, 1fr); }
-  .notebook { gap: 10px; padding: 10px 14px; border-left: 0; }
+  .notebook { border-left: 0; }
+}
+
+@media (max-width: 720px), (max-height: 600px) {
+  .notebook { gap: 10px; padding: 10px 14px; }
   .notebook h1 { font-size: 1.1rem; }
-  .hint { inset: auto 0 0; width: auto; padding: 4px; border-radius: 0; }
+  .hint { inset: auto 0 0; width: auto; padding: 0; border-radius: 0; font-size: 12px; line-height: 18px; }
   .sliders { grid-template-columns: 1fr 1fr; gap: 16px; }
 
   /* What a turn needs comes first, so that it takes no scrolling. */

@@ -1,4 +1,6 @@
 import test_tabs { css, wait }
+import ./paint/camera { Frame }
+import ./paint/zones
 import ./playing { close_up, color_at, is_near, open_game, open_saved, whole_map }
 import ./rules/journal { Journal }
 import ./rules/meadow { Meadow }
@@ -6,6 +8,11 @@ import ./rules/mountain { Ground, Mountain }
 import ./rules/players { Player }
 
 with test_tabs
+
+const windows = [
+  (844, 390), (932, 430), (667, 375), (390, 700), (360, 640), (320, 568), (768, 1024), (1024, 601),
+  (1280, 800),
+]
 
 // Finds a place in this band with the same sunny ground all round it, and no tree in front.
 fn patch_of(ground: Ground, slope: Mountain, lowest: Int) -> Point? {
@@ -60,6 +67,35 @@ test "on a phone, a finger aims and the button is in view" {
   tab.finger_move(css("canvas"), 195.0, 2.0)
   tab.finger_up()
   expect tab.texts(css(".sliders b")) == ["straight uphill", "100%"]
+}
+
+test "the burst button is in view in a window of any size" {
+  set_time_limit(180s)
+  tab = open_saved(players.uphill_until(4, 3, :light, 100))
+  for (width, height) in windows {
+    tab.resize(width, height)
+    button = tab.bounding_box("Burst the seed head")
+    expect button.y > tab.bounding_box(css(".notebook")).y
+      and button.y + button.height <= F64(height)
+    expect not tab.overflows_horizontally(css(".notebook"))
+  }
+}
+
+test "the hint is clear of the label below the heat line" {
+  set_time_limit(180s)
+  tab = open_game()
+  for (width, height) in windows {
+    tab.resize(width, height)
+    canvas = tab.bounding_box(css("canvas"))
+    camera = Frame { width: canvas.width, height: canvas.height }.close_up(
+      Meadow(1).extent(),
+      Meadow(1).weather(2),
+    )
+
+    // Next spring's heat line is at 13 meters, and its label is 20 pixels tall.
+    label = zones.label_at(camera, 13.0, 13.0)
+    expect label.y + 10.0 <= tab.bounding_box(css(".hint")).y
+  }
 }
 
 test "nothing that's clicked at random breaks the page" {

@@ -29,16 +29,16 @@ pub fn draw(brush: Brush, heat_line: F64) {
 pub fn draw_labels(brush: Brush, camera: Camera, heat_line: F64) {
   frost_line = heat_line + F64(warmest - coldest)
   brush.look_at_screen()
-  draw_label(brush, camera, "↓ too warm next spring", "#8a3a12", heat_line, 13.0)
-  draw_label(brush, camera, "↑ too cold next spring", "#2b5680", frost_line, -13.0)
-  draw_label(brush, camera, "summit", "#5b3d8f", F64(summit_height), 0.0)
+  brush.tag("↓ too warm next spring", "#8a3a12", label_at(camera, heat_line, 13.0))
+  brush.tag("↑ too cold next spring", "#2b5680", label_at(camera, frost_line, -13.0))
+  brush.tag("summit", "#5b3d8f", label_at(camera, F64(summit_height), 0.0))
 }
 
 // A label sits `drop` pixels below its line, as far left as the screen and the mountain allow.
-fn draw_label(brush: Brush, camera: Camera, text: Str, color: Str, height: F64, drop: F64) {
+pub fn label_at(camera: Camera, height: F64, drop: F64) -> Point {
   ridge = -half_width * (1.0 - height / 1330.0) * 0.85
   at = camera.to_screen(at_height(max(camera.to_mountain(100.0, 0.0).x, ridge), height))
-  brush.tag(text, color, at.plus(Point(0.0, drop)))
+  at.plus(Point(0.0, drop))
 }
 
 fn tint(brush: Brush, color: Str, edge: List<Point>, to_height: F64) {
