@@ -116,6 +116,12 @@
 .outlook.good { background: #e0ebcd; b { color: #28591f; } }
 .outlook.later { background: #dfe9f1; b { color: #2b5680; } }
 
+.counts { display: grid; gap: 6px; }
+.counts div { display: flex; flex-wrap: wrap; gap: 3px 4px; font-size: 0.82rem; }
+.counts dt { width: 100%; font-size: 0.78rem; }
+.counts dd { padding: 1px 8px; border-radius: 99px; background: #e9e2cf; }
+.counts .hopeful dd { background: #e0ebcd; }
+
 .report { font: 1rem/1.4 var(--font-heading); }
 /* Whatever comes before the button, it stays in view. */
 .go { position: sticky; bottom: 0; min-height: 46px; font-size: 1rem; }

@@ -5,6 +5,7 @@ import ./game
 import ./guide { Guide }
 import ./keys
 import ./new_meadow { NewMeadow }
+import ./sleepers { SleeperCounts }
 import ./stage { Stage }
 import ./words
 
@@ -26,6 +27,7 @@ view Page() {
       } else {
         <Controls/>
         <Report/>
+        <SleeperCounts/>
       }
       <footer>
         <button class="ghost small" on.click={@is_reading = true}>"How to play"</button>

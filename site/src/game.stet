@@ -4,6 +4,7 @@ import ./paint/passage { Passage }
 import ./rules/spring { Fate }
 import ./rules/autumn { Aim }
 import ./rules/flight { Throw }
+import ./rules/forecast
 import ./rules/journal { Journal }
 import ./rules/meadow { Meadow }
 import ./rules/mountain { MountainNumber }
@@ -32,6 +33,7 @@ pub live is_save_unreadable = @saved.is_unreadable
 pub live can_play = @passing is none and @now.has_living_seed()
 pub live weather = @now.weather(@now.year)
 pub live next_spring = @now.weather(@now.year + 1)
+pub live prospects = forecast.of_sleepers(@now)
 pub live head_root = @head.map(id => @now.plants[id].spot().point())
 
 task open { resume() }

@@ -73,6 +73,13 @@ pub fn outlook(prospect: Prospect, this_year: Int) -> Text {
   }
 }
 
+pub fn counted(prospect: Prospect, count: Int) -> Text {
+  match prospect {
+    :chance(year) => "{count} in year {year}"
+    :no_chance(lack) => "{count} {reason(lack)}"
+  }
+}
+
 // Tells what became of the seeds last spring.
 pub fn report(fates: [Fate]) -> Text {
   counts = [
