@@ -123,6 +123,8 @@
 .counts .hopeful dd { background: #e0ebcd; }
 
 .report { font: 1rem/1.4 var(--font-heading); }
+.report .throw { display: block; margin-bottom: 4px; font-weight: 600; }
+
 /* Whatever comes before the button, it stays in view. */
 .go { position: sticky; bottom: 0; min-height: 46px; font-size: 1rem; }
 

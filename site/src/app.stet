@@ -66,6 +66,9 @@ view Report() {
       "The mountain is warming, and these flowers can move only as seeds. "
       "Keep them between the heat and the snow, one throw a year, all the way to the summit."
     } else {
+      if not game.last_throw.is_empty() {
+        <span class="throw">"{words.throw_report(game.last_throw)} "</span>
+      }
       {words.report(game.last_fates)}
     }
   </p>

@@ -1,6 +1,7 @@
 import test_tabs { css, wait }
-import ./playing { burst, click_at, close_up, color_at, is_near, open_game, opening, settle }
+import ./playing { burst, click_at, close_up, color_at, is_near, load, open_game, opening, settle }
 import ./rules/meadow { Meadow }
+import ./rules/players
 import ./rules/spot { Point }
 
 with test_tabs
@@ -62,4 +63,39 @@ test "a year plays out by itself, and can't be re-aimed or started twice" {
     css(".report"),
     "Of 24 seeds last spring: 11 bloomed, 10 got crowded out, 3 slept.",
   )
+}
+
+test "the report begins with the aimed head's seeds, and says the same after a reload" {
+  set_time_limit(120s)
+  tab = open_game()
+  tab.type("Burst", "100")
+  burst(tab)
+  report = tab.texts(css(".report"))
+  expect report[0].starts_with(
+    "Of your 24 seeds: 4 bloomed, 14 sleep with a chance, 6 sleep with no chance. Of 24 seeds last"
+  )
+  tab.reload()
+  expect tab.texts(css(".report")) == report
+
+  load(tab, players.uphill_until(2, 1, :heavy, 100))
+  expect tab.texts(css(".throw"))
+    == ["Of your 6 seeds: 4 bloomed, 1 got crowded out, 1 sleeps with a chance."]
+  load(tab, players.uphill_until(2, 1, :heavy, 10))
+  expect tab.texts(css(".throw"))
+    == ["Of your 6 seeds: 1 bloomed, 3 got crowded out, 2 sleep with no chance."]
+}
+
+test "the throw's line leaves out other heads' seeds, and is gone after a year with no throw" {
+  set_time_limit(120s)
+  tab = open_game()
+  load(tab, players.uphill_until(11, 9999, :light, 40))
+  burst(tab)
+  expect tab.texts(css(".throw")) == ["Of your 24 seeds: 1 sleeps with no chance, 23 were lost."]
+  load(tab, players.uphill_until(14, 9999, :light, 40))
+  expect tab.count(css(".throw")) == 1
+  tab.click("Wait for spring")
+  tab.click("Skip ahead")
+  expect tab.count(css(".throw")) == 0 and tab.has_text(css(".report"), "Of 246 seeds last spring")
+  tab.reload()
+  expect tab.count(css(".throw")) == 0 and tab.has_text(css(".report"), "Of 246 seeds last spring")
 }

@@ -4,9 +4,9 @@ import ./paint/passage { Passage }
 import ./rules/spring { Fate }
 import ./rules/autumn { Aim }
 import ./rules/flight { Throw }
-import ./rules/forecast
+import ./rules/forecast { Outcome }
 import ./rules/journal { Journal }
-import ./rules/meadow { Meadow }
+import ./rules/meadow { Meadow, Turn }
 import ./rules/mountain { MountainNumber }
 import ./rules/spot { Point }
 
@@ -25,6 +25,9 @@ pub var throw = first_throw
 pub var passing: Passage? = none
 pub var seconds_passed = 0.0
 pub var last_fates: List<Fate> = []
+
+// What became of each seed of the head that was aimed last year, if one was.
+pub var last_throw: List<Outcome> = []
 
 // The year in which the game was saved, if the rules refused a move before that.
 pub var year_not_reached: Int? = none
@@ -50,12 +53,17 @@ fn load(record: Journal) {
   @history = replay.journal
   @year_not_reached = if @history == record { none } else { record.moves.size + 1 }
   @throw = @history.moves.filter_map(move => move?.throw).last() else first_throw
-  enter_autumn(replay.meadow, replay.last_fates)
+  enter_autumn(replay.meadow, replay.last_turn)
 }
 
-fn enter_autumn(reached: Meadow, fates: [Fate]) {
+fn enter_autumn(reached: Meadow, turn: Turn) {
   @now = reached
-  @last_fates = fates
+  @last_fates = turn.fates
+  @last_throw = match @history.moves.last() {
+    some(some(aim)) => forecast.outcomes(@now, turn, aim.head)
+    else => []
+  }
+
   @passing = none
   @head = @now.highest_flower()
 }
@@ -109,5 +117,5 @@ pub fn advance(seconds: F64) {
 }
 
 pub fn finish_year() {
-  if @passing is some(film) { enter_autumn(film.after, film.turn.fates) }
+  if @passing is some(film) { enter_autumn(film.after, film.turn) }
 }

@@ -1,6 +1,6 @@
 // The sentences and figures that the page shows.
 import ./rules/flight { Tilt }
-import ./rules/forecast { Prospect }
+import ./rules/forecast { Outcome, Prospect }
 import ./rules/lineage { Family }
 import ./rules/meadow { Meadow }
 import ./rules/plant { Plant }
@@ -78,6 +78,27 @@ pub fn counted(prospect: Prospect, count: Int) -> Text {
     :chance(year) => "{count} in year {year}"
     :no_chance(lack) => "{count} {reason(lack)}"
   }
+}
+
+// Tells what became of the aimed head's seeds.
+pub fn throw_report(outcomes: [Outcome]) -> Text {
+  parts = Outcome.all.filter_map(outcome => {
+    count = outcomes.count(other => other == outcome)
+    if count == 0 { none } else { some("{count} {fared(outcome, count)}") }
+  })
+
+  "Of your {outcomes.size} seeds: {parts.join(", ")}."
+}
+
+table fared(outcome: Outcome, count: Int) -> Str {
+  :bloomed            | _ => "bloomed"
+  :crowded_out        | _ => "got crowded out"
+  :asleep_with_chance | 1 => "sleeps with a chance"
+  :asleep_with_chance | _ => "sleep with a chance"
+  :asleep_with_none   | 1 => "sleeps with no chance"
+  :asleep_with_none   | _ => "sleep with no chance"
+  :lost               | 1 => "was lost"
+  :lost               | _ => "were lost"
 }
 
 // Tells what became of the seeds last spring.

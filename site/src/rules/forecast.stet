@@ -1,6 +1,6 @@
 // What lies ahead of a seed in the soil, as far as this autumn can tell.
-import ./climate { Weather }
-import ./meadow { Meadow, is_open_to }
+import ./autumn
+import ./meadow { Meadow, Turn, is_open_to }
 import ./plant { Plant }
 import ./seed { Conditions, Kind, Lack, Seed }
 import ./spot { Spot }
@@ -74,7 +74,8 @@ pub fn of_spot(now: Meadow, kind: Kind, spot: Spot) -> Prospect {
 fn growing_in(now: Meadow) -> List<Plant> { now.plants.filter(plant => plant.last_year > now.year) }
 
 fn foresee(seed: Seed, growing: [Plant], now: Meadow) -> Prospect {
-  proved require growing == growing_in(now) and now.year < seed.last_spring()
+  proved require growing == growing_in(now)
+  require now.year < seed.last_spring()
   claim is_foreseen(result, seed.kind, seed.spot, seed.fell, now)
 
   neighbors = growing.filter(plant => plant.spot().crowds(seed.spot))
@@ -107,4 +108,28 @@ fn rank(prospect: Prospect) -> (Int, Int) {
     :chance(year) => (0, year)
     :no_chance(reason) => (1, Int(reason))
   }
+}
+
+// How a seed has fared, by the autumn after it was thrown.
+pub type Outcome = bloomed | crowded_out | asleep_with_chance | asleep_with_none | lost
+
+// Returns the outcome of each seed that this head let go, in the turn that led to `now`.
+pub fn outcomes(now: Meadow, turn: Turn, head: Int) -> List<Outcome> {
+  claim result.size == autumn.count_from(head, turn.flights)
+
+  first_thrown = turn.seeds.size - turn.flights.size
+  growing = growing_in(now)
+  var found = List<Outcome>()
+  for i, flight in turn.flights {
+    if flight.seed.parent != head { continue }
+    found.push(match turn.fates[first_thrown + i] {
+      :blooms => :bloomed
+      :crowded_out => :crowded_out
+      :sleeps(_) if foresee(flight.seed, growing, now) is :chance(_) => :asleep_with_chance
+      :sleeps(_) => :asleep_with_none
+      :dies(_) => :lost
+    })
+  }
+
+  found
 }

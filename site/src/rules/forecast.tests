@@ -71,3 +71,26 @@ test "in any game, each seed sprouts as every forecast of it allowed" (
     }
   }
 }
+
+test "in any game, a throw's outcomes are what the next autumn holds of that head's new seeds" (
+  number: MountainNumber,
+  choices: Choices,
+) {
+  set_time_limit(120s)
+  var now = Meadow(number)
+  for (place, throw) in choices {
+    ripe = now.flowers()
+    head = ripe.get(Int(place) % max(ripe.size, 1)) else break
+    turn = now.pass_year(Aim { head, throw })
+    thrown = turn.seeds.filter(seed => seed.parent == head and seed.fell == now.year - 1)
+    prospects = of_sleepers(now)
+    bloomed = now.plants.count(plant => plant.seed is some(seed) and thrown.has(seed))
+    asleep = List.filled_by(prospects.size, i => i).filter(i => thrown.has(now.sleeping[i]))
+    hopeful = asleep.count(i => prospects[i] is :chance(_))
+    lost = thrown.count(seed => now.mountain.ground(seed.spot) is :water | :beyond)
+    crowded_out = throw.kind.count - bloomed - asleep.size - lost
+    found = outcomes(now, turn, head)
+    expect Outcome.all.map(outcome => found.count(other => other == outcome))
+      == [bloomed, crowded_out, hopeful, asleep.size - hopeful, lost]
+  }
+}

@@ -2,15 +2,14 @@
 // again gives the same meadow, and no saved text can make one that breaks the rules.
 import json { Json }
 import ./autumn { Aim }
-import ./meadow { Meadow }
+import ./meadow { Meadow, Turn }
 import ./mountain { MountainNumber }
-import ./spring { Fate }
 
 // There's a move for each year, which is none if there was no head to aim.
 pub data Journal { mountain: MountainNumber = 1, moves: List<Aim?> = [] }
 pub Journal is Json
 
-pub data Replay { journal: Journal, meadow: Meadow, last_fates: List<Fate> = [] }
+pub data Replay { journal: Journal, meadow: Meadow, last_turn: Turn = Turn {} }
 
 // Plays the moves up to the first that the rules refuse, and keeps a journal of just those.
 pub fn Journal.replay(self) -> Replay {
@@ -28,7 +27,7 @@ pub fn Journal.replay(self) -> Replay {
   var replay = Replay { journal: Journal { mountain: @mountain }, meadow: Meadow(@mountain) }
   for move in @moves {
     turn = replay.meadow.pass_year(move) catch _ { break }
-    replay.last_fates = turn.fates
+    replay.last_turn = turn
     replay.journal.moves.push(move)
   }
 

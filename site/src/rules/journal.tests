@@ -17,17 +17,17 @@ test "any game on any mountain can be played, saved and played again" (
   choices: Choices,
 ) {
   set_time_limit(120s)
-  var meadow = Meadow(number), journal = Journal { mountain: number }, last_fates = List<Fate>()
+  var meadow = Meadow(number), journal = Journal { mountain: number }, last_turn = Turn {}
   for (place, throw) in choices {
     if not meadow.has_living_seed() { break }
     ripe = meadow.flowers()
     move = ripe.get(Int(place) % max(ripe.size, 1)).map(head => Aim { head, throw })
-    last_fates = meadow.pass_year(move).fates
+    last_turn = meadow.pass_year(move)
     journal.moves.push(move)
   }
 
   expect json.decode<Journal>(json.encode(journal)).replay()
-    == Replay { journal, meadow, last_fates }
+    == Replay { journal, meadow, last_turn }
 }
 
 test "a save with a number that's out of range can't be read" {

@@ -162,7 +162,7 @@ pub fn Meadow.arrival(self) -> Int? {
 
 // What happened between two autumns. The seeds are those that were asleep and then those that
 // flew, and each has a fate.
-pub data Turn { flights: List<Flight>, seeds: List<Seed>, fates: List<Fate> }
+pub data Turn { flights: List<Flight> = [], seeds: List<Seed> = [], fates: List<Fate> = [] }
 
 // The aim has to name a ripe head, unless there's none and the meadow can only wait.
 pub fn Meadow.pass_year(edit self, aim: Aim?) -> Turn {
