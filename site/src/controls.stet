@@ -21,8 +21,8 @@ pub view Controls() {
         <Sliders/>
         <Outlook root={root}/>
       </fieldset>
-    } else {
-      <p>"Nothing is in flower, but the soil still holds living seed. It may yet wake."</p>
+    } else if forecast.of_waiting(game.now) is some(wait) {
+      <p class="waiting">{words.waiting(wait)}</p>
     }
     // A button that's really disabled would lose the keyboard's focus every year.
     <button class="primary go" aria-disabled={not game.can_play} on.click={game.pass_year()}>

@@ -79,3 +79,34 @@ test "the highest flower is offered, and a click or the arrows pick another" {
   for _ in 0..2 { tab.click("Previous flower") }
   expect tab.is_visible("Seed head at {heights[place - 1]} m")
 }
+
+test "a doomed meadow says when its last seed dies, and still waits for each spring" {
+  set_time_limit(120s)
+  tab = open_game()
+  load(tab, players.uphill_until(14, 9999, :light, 40))
+  expect tab.texts(css(".census dd"))[..2] == ["0", "246"]
+  expect tab.texts(css(".counts dt")) == ["Asleep with none"]
+  for year in 14..18 {
+    expect tab.is_visible("Autumn of year {year}, on mountain 9999")
+    expect tab.texts(css(".waiting"))
+      == ["Nothing is in flower, and no flower will bloom again. The last seed dies in year 18."]
+    for step in ["Wait for spring", "Skip ahead"] { tab.click(step) }
+  }
+
+  expect tab.is_visible("The last seed has died")
+}
+
+test "a meadow that will wake says when, and does" {
+  set_time_limit(120s)
+  tab = open_game()
+  load(tab, players.uphill_until(15, 53, :light, 100))
+  expect tab.texts(css(".census dd"))[..2] == ["0", "180"]
+  expect tab.texts(css(".counts .hopeful dd")) == ["2 in year 17"]
+  for _ in 0..2 {
+    expect tab.texts(css(".waiting"))
+      == ["Nothing is in flower. A flower will next bloom in year 17."]
+    for step in ["Wait for spring", "Skip ahead"] { tab.click(step) }
+  }
+
+  expect tab.texts(css(".census dd"))[0] == "2" and tab.count(css(".waiting")) == 0
+}

@@ -1,6 +1,6 @@
 // The sentences and figures that the page shows.
 import ./rules/flight { Tilt }
-import ./rules/forecast { Outcome, Prospect }
+import ./rules/forecast { Outcome, Prospect, Wait }
 import ./rules/lineage { Family }
 import ./rules/meadow { Meadow }
 import ./rules/plant { Plant }
@@ -70,6 +70,14 @@ pub fn outlook(prospect: Prospect, this_year: Int) -> Text {
     :chance(year) => "A seed would have its chance in year {year}."
     :no_chance(:land) => "A seed would be lost, off dry land."
     :no_chance(lack) => "A seed would have no chance: {reason(lack)}."
+  }
+}
+
+pub fn waiting(wait: Wait) -> Text {
+  match wait {
+    :next_bloom(year) => "Nothing is in flower. A flower will next bloom in year {year}."
+    :last_seed_dies(year) =>
+      "Nothing is in flower, and no flower will bloom again. The last seed dies in year {year}."
   }
 }
 

@@ -133,3 +133,17 @@ pub fn outcomes(now: Meadow, turn: Turn, head: Int) -> List<Outcome> {
 
   found
 }
+
+// What waiting will bring, and in which year.
+pub type Wait = next_bloom(Int) | last_seed_dies(Int)
+
+// This is for a meadow that has nothing in flower. It's none once the last seed has died.
+pub fn of_waiting(now: Meadow) -> Wait? {
+  claim (result is none) == now.sleeping.is_empty()
+
+  if of_sleepers(now).filter_map(prospect => prospect.year()).min() is some(year) {
+    return :next_bloom(year)
+  }
+
+  :last_seed_dies(try now.sleeping.map(seed => seed.last_spring()).max())
+}

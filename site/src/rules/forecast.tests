@@ -94,3 +94,30 @@ test "in any game, a throw's outcomes are what the next autumn holds of that hea
       == [bloomed, crowded_out, hopeful, asleep.size - hopeful, lost]
   }
 }
+
+expect of_waiting(autumn_of(14, 9999, :light, 40)) == :last_seed_dies(18)
+expect of_waiting(autumn_of(18, 9999, :light, 40)) is none
+expect of_waiting(autumn_of(15, 53, :light, 100)) == :next_bloom(17)
+
+test "whenever nothing is in flower, the year that's given comes true" {
+  set_time_limit(120s)
+  var blooms = 0, deaths = 0
+  for number in 1..=100 {
+    var now = Meadow(number), promises = List<Wait>()
+    throw = Throw { kind: Kind.all[number % 2], tilt: 0, burst: 100 }
+    while now.has_living_seed() and now.year < 30 {
+      if now.flowers().is_empty() { promises.push(of_waiting(now) else panic("no promise")) }
+      _ = now.pass_year(now.highest_flower().map(head => Aim { head, throw }))
+      if not now.flowers().is_empty() {
+        expect promises.all(promise => promise == :next_bloom(now.year))
+        blooms += promises.size
+        promises.clear()
+      }
+    }
+
+    expect promises.all(promise => promise == :last_seed_dies(now.year))
+    deaths += promises.size
+  }
+
+  expect blooms > 0 and deaths > 0
+}
