@@ -1,7 +1,12 @@
 // How to play.
+import browser
 import widgets/dialog
 import widgets/shortcuts
 import ./keys
+import ./paint/brush { Brush }
+import ./paint/camera { Camera, Frame }
+import ./paint/looks { Look }
+import ./rules/spot { Point }
 
 table Swatch | color: Literal | title: Str   | note: Str {
   deep       | "#74a851"      | "Deep soil"  | "Any seed"
@@ -10,6 +15,19 @@ table Swatch | color: Literal | title: Str   | note: Str {
   dark       | "#3b6441"      | "Deep shade" | "Nothing sprouts"
   rock       | "#9d9a94"      | "Bare rock"  | "Nothing sprouts"
   water      | "#4a9abb"      | "Water"      | "Seeds drown"
+}
+
+table meaning(look: Look) -> (Str, Str) {
+  :sprout => ("Two leaves", "A chance next spring")
+  :halo   => ("A halo", "A later chance")
+  :cross  => ("A faint cross", "No chance")
+}
+
+fn paint_look(canvas: HTMLCanvasElement, look: Look) {
+  brush = Brush { pen: canvas.get_context("2d") else return }
+  frame = Frame { width: F64(canvas.width), height: F64(canvas.height) }
+  brush.look_through(Camera { frame, center: Point(0.0, 1.0), scale: 5.0 })
+  look.draw(brush, :light, Point(0.0, 0.0), 1.0)
 }
 
 pub view Guide(on.close) {
@@ -35,8 +53,27 @@ pub view Guide(on.close) {
     </p>
     <p>
       <b>"A seed that can't sprout sleeps,"</b>
-      " as a gold dot. Light ones try for five springs and heavy ones for three, so you can sow "
-      "the snow ahead. The game goes on while any seed lives."
+      " and the game goes on while any seed lives. Light ones try for five springs and heavy ones "
+      "for three, so you can sow the snow ahead. A sleeper's chance is the first of those springs "
+      "in which its spot suits it, and no flower that's growing now is in its way."
+    </p>
+    <ul class="legend looks">
+      for look in Look.all.reversed() key look.name {
+        <li>
+          <canvas
+            width="72"
+            height="72"
+            aria-hidden="true"
+            on.mount={paint_look(element, look)}
+          ></canvas>
+          <b>{meaning(look).0}</b>
+          <small>{meaning(look).1}</small>
+        </li>
+      }
+    </ul>
+    <p>
+      <b>"Chances are worked out afresh each autumn."</b>
+      " A new flower may put off a chance or take it away, and a seedling may still be crowded out."
     </p>
     <p>
       <b>"Crowded seedlings compete."</b>

@@ -9,11 +9,14 @@ import ./paint/brush { Brush }
 import ./paint/camera { Camera, Frame }
 import ./paint/family_map
 import ./paint/flowers
+import ./paint/looks { Look }
 import ./paint/sky
 import ./paint/zones
 
 // The heat line as it's drawn, which creeps toward the forecast.
 var heat_line = 0.0
+
+live seed_looks = game.prospects.map(prospect => Look(prospect, game.now.year))
 
 pub fn creep(share: F64) {
   shown = if atlas.is_open { game.now.weather(atlas.year) } else { game.next_spring }
@@ -52,11 +55,13 @@ fn draw_map(brush: Brush, camera: Camera) {
 fn draw_play(brush: Brush, camera: Camera, seconds: F64) {
   if game.passing is some(film) {
     progress = film.at(game.seconds_passed)
+    film.draw_soil(brush, progress, @seed_looks, looks.size_at(camera.scale))
     film.draw(brush, progress, seconds)
     air.draw_snow(brush, camera.frame, progress.snow(), seconds)
   } else {
     zones.draw_labels(brush, camera, @heat_line)
     brush.look_through(camera)
+    looks.draw_all(brush, game.now.sleeping, @seed_looks, looks.size_at(camera.scale))
     draw_autumn(brush, seconds)
   }
 
@@ -64,7 +69,6 @@ fn draw_play(brush: Brush, camera: Camera, seconds: F64) {
 }
 
 fn draw_autumn(brush: Brush, seconds: F64) {
-  for seed in game.now.sleeping { flowers.draw_seed(brush, seed.kind, seed.spot.point()) }
   for id in game.now.flowers().sorted_by(id => -game.now.plants[id].spot().y) {
     flowers.draw_plant(brush, game.now.plants[id], 1.0, seconds)
   }

@@ -42,8 +42,11 @@ pub fn draw_blossom(brush: Brush, center: Point, hue: Int, radius: F64) {
   brush.disc("#fff3b8", center, 0.3 * radius)
 }
 
-pub fn draw_seed(brush: Brush, kind: Kind, at: Point) {
-  radius = if kind == :light { 1.9 } else { 2.9 }
-  brush.disc("#4d2c12", at, radius)
-  brush.disc("#f2b63c", at, radius - 0.6)
+pub fn seed_radius(kind: Kind) -> F64 {
+  if kind == :light { 1.9 } else { 2.9 }
+}
+
+pub fn draw_seed(brush: Brush, kind: Kind, at: Point, size: F64 = 1.0) {
+  brush.disc("#4d2c12", at, seed_radius(kind) * size)
+  brush.disc("#f2b63c", at, (seed_radius(kind) - 0.6) * size)
 }

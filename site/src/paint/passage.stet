@@ -4,11 +4,11 @@ import math { pi }
 import ../rules/autumn { Flight }
 import ../rules/flight { Step, steps_a_second }
 import ../rules/meadow { Meadow, Turn }
-import ../rules/seed { Seed }
 import ../rules/spot { Point }
 import ../rules/spring { Fate }
 import ./brush { Brush }
 import ./flowers
+import ./looks { Look }
 
 const winter_seconds = 1.1
 const spring_seconds = 1.5
@@ -30,14 +30,21 @@ pub fn Passage.at(self, seconds: F64) -> Progress {
 // How hard it's snowing, from 0 to 1.
 pub fn Progress.snow(self) -> F64 { swell(@winter) }
 
-pub fn Passage.draw(self, brush: Brush, progress: Progress, sway_seconds: F64) {
-  first_thrown = @turn.seeds.size - @turn.flights.size
+// The seeds that were already asleep keep the looks that they had, and their size.
+pub fn Passage.draw_soil(self, brush: Brush, progress: Progress, looks: [Look], size: F64) {
   for i, seed in @turn.seeds {
-    if i < first_thrown or progress.winter > 0.0 {
-      draw_fate(brush, seed, @turn.fates[i], progress.spring)
+    if i < looks.size or progress.winter > 0.0 {
+      draw_fate(brush, seed.spot.point(), @turn.fates[i], progress.spring, at => {
+        match looks.get(i) {
+          some(look) => look.draw(brush, seed.kind, at, size)
+          none => flowers.draw_seed(brush, seed.kind, at)
+        }
+      })
     }
   }
+}
 
+pub fn Passage.draw(self, brush: Brush, progress: Progress, sway_seconds: F64) {
   @draw_plants(brush, progress, sway_seconds)
   if progress.winter > 0.0 { return }
   for flight in @turn.flights {
@@ -58,10 +65,9 @@ fn Passage.draw_plants(self, brush: Brush, progress: Progress, sway_seconds: F64
   }
 }
 
-fn draw_fate(brush: Brush, seed: Seed, fate: Fate, growth: F64) {
-  at = seed.spot.point()
+fn draw_fate(brush: Brush, at: Point, fate: Fate, growth: F64, draw_seed: fn(Point)) {
   left = if fate is :sleeps(_) { 1.0 } else { 1.0 - ease(2.0 * growth) }
-  brush.faded(left, () => flowers.draw_seed(brush, seed.kind, at))
+  brush.faded(left, () => draw_seed(at))
   if fate == :crowded_out and growth > 0.0 {
     leaves = [-40.0, 40.0].map(lean => at.plus(Point.toward(lean, 6.0 * swell(growth))))
     brush.stroke("#e4f59a", 1.4, () => brush.line([leaves[0], at, leaves[1]]))

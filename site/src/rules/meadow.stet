@@ -69,7 +69,13 @@ spec fn have_elbow_room(plants: [Plant]) -> Bool {
 }
 
 // The spot meets the seed's needs this spring, and no plant that's still alive then is too near.
-pub spec fn is_open_to(kind: Kind, spot: Spot, year: Int, plants: [Plant], mountain: Mountain) -> Bool {
+pub spec fn is_open_to(
+  kind: Kind,
+  spot: Spot,
+  year: Int,
+  plants: [Plant],
+  mountain: Mountain,
+) -> Bool {
   meets_needs(Conditions(mountain, Weather(mountain.number, year), spot), kind)
     and every plant in plants { not (plant.blooms_in(year) and plant.spot().crowds(spot)) }
 }
