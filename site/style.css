@@ -19,6 +19,7 @@
 
 .stage { position: relative; overflow: hidden; }
 .stage canvas { position: absolute; width: 100%; height: 100%; touch-action: none; cursor: crosshair; }
+.stage canvas.reading { cursor: pointer; }
 
 .wind {
   position: absolute;
@@ -56,8 +57,9 @@
   pointer-events: none;
 }
 
-.stage-buttons { position: absolute; inset: 12px 12px auto auto; display: flex; gap: 6px; }
-.stage-buttons button { border-radius: 99px; background: #fffcf2e8; }
+.stage-buttons { position: absolute; inset: 12px 12px auto auto; display: grid; justify-items: end; gap: 6px; pointer-events: none; }
+.stage-buttons button { border-radius: 99px; background: #fffcf2e8; pointer-events: auto; }
+.stage-buttons .reading { background: var(--primary); color: white; }
 
 /* The notebook, beside the stage */
 
@@ -116,6 +118,8 @@
 .outlook.good { background: #e0ebcd; b { color: #28591f; } }
 .outlook.later { background: #dfe9f1; b { color: #2b5680; } }
 
+.seed-card { padding: 8px 12px; border: 2px solid var(--primary); border-radius: 10px; background: white; outline: 0; }
+
 .counts { display: grid; gap: 6px; }
 .counts div { display: flex; flex-wrap: wrap; gap: 3px 4px; font-size: 0.82rem; }
 .counts dt { width: 100%; font-size: 0.78rem; }
@@ -126,7 +130,7 @@
 .report .throw { display: block; margin-bottom: 4px; font-weight: 600; }
 
 /* Whatever comes before the button, it stays in view. */
-.go { position: sticky; bottom: 0; min-height: 46px; font-size: 1rem; }
+.go { position: sticky; bottom: -10px; min-height: 46px; font-size: 1rem; }
 
 .chronicle { flex: 1; }
 .notebook .headline { color: var(--primary-text); font: 700 1.3rem/1.2 var(--font-heading); }

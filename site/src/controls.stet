@@ -6,10 +6,12 @@ import ./rules/flight { Throw }
 import ./rules/forecast
 import ./rules/seed { Conditions, Kind }
 import ./rules/spot { Point }
+import ./sleepers { SeedCard }
 import ./words
 
 pub view Controls() {
   <section class="controls" aria-label="This autumn's throw">
+    <SeedCard/>
     if game.head_root is some(root) {
       <fieldset disabled={not game.can_play}>
         <Picker

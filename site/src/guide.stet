@@ -72,6 +72,10 @@ pub view Guide(on.close) {
       }
     </ul>
     <p>
+      <b>"To read a sleeper,"</b>
+      " press “Read seeds” and choose it on the slope. Your throw and your flower stay as they are."
+    </p>
+    <p>
       <b>"Chances are worked out afresh each autumn."</b>
       " A new flower may put off a chance or take it away, and a seedling may still be crowded out."
     </p>

@@ -12,6 +12,7 @@ import ./paint/flowers
 import ./paint/looks { Look }
 import ./paint/sky
 import ./paint/zones
+import ./reading
 
 // The heat line as it's drawn, which creeps toward the forecast.
 var heat_line = 0.0
@@ -29,7 +30,8 @@ pub fn creep(share: F64) {
 pub fn best_view(frame: Frame) -> Camera {
   if atlas.is_open { return atlas.view_in(frame) }
   landings = game.passing.map(film => film.turn.flights.map(flight => flight.seed.spot.point()))
-  frame.close_up(game.now.extent() + (landings else []), game.next_spring)
+  sleepers = if reading.is_open { game.now.sleeping.map(seed => seed.spot.point()) } else { [] }
+  frame.close_up(game.now.extent() + (landings else []) + sleepers, game.next_spring)
 }
 
 pub fn draw(brush: Brush, camera: Camera, edit behind: Backdrop, seconds: F64) {
@@ -62,7 +64,10 @@ fn draw_play(brush: Brush, camera: Camera, seconds: F64) {
     zones.draw_labels(brush, camera, @heat_line)
     brush.look_through(camera)
     looks.draw_all(brush, game.now.sleeping, @seed_looks, looks.size_at(camera.scale))
-    draw_autumn(brush, seconds)
+
+    // The flowers fade while seeds are being read, so that they hide none.
+    brush.faded(if reading.is_open { 0.35 } else { 1.0 }, () => draw_autumn(brush, seconds))
+    if reading.sleeper is some((seed, _)) { looks.draw_chosen(brush, seed.spot.point(), looks.size_at(camera.scale)) }
   }
 
   air.draw_wind(brush, camera.frame, game.weather.wind, seconds)

@@ -1,5 +1,7 @@
 // What the notebook says of the sleeping seeds.
 import ./game
+import ./picker { Picker }
+import ./reading
 import ./rules/forecast
 import ./words
 
@@ -19,4 +21,20 @@ pub view SleeperCounts() {
       }
     </dl>
   }
+}
+
+// This takes the focus, which brings it into view in a notebook that has been scrolled.
+pub view SeedCard() {
+  (seed, prospect) = reading.sleeper else return
+  <div class="seed-card" role="group" aria-label="The chosen seed" aria-live="polite" aria-atomic="true" tabindex="-1" autofocus>
+    <Picker
+      title="A {seed.kind.name} seed at {words.meters(seed.spot.height())}"
+      count={game.now.sleeping.size}
+      noun="seed"
+      on.step={reading.step(value, 0)}
+    />
+    <p>"It fell in year {seed.fell}. Its last spring is in year {seed.last_spring()}."</p>
+    <p><b>{words.chance(prospect, game.now.year)}</b></p>
+    <small>"Tap the slope to read another seed."</small>
+  </div>
 }

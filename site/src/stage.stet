@@ -9,6 +9,7 @@ import ./paint/backdrop { Backdrop }
 import ./paint/brush { Brush }
 import ./paint/camera { Camera, Frame, closest_scale }
 import ./paint/flowers
+import ./reading
 import ./rules/spot { Point }
 import ./scene
 import ./words
@@ -25,6 +26,7 @@ pub view Stage() {
     // Each mountain gets a canvas of its own, which begins by painting the land.
     <canvas
       key={game.now.mountain.number}
+      class.reading={reading.is_open}
       role="img"
       aria-label="The mountain, with {game.now.flowers().size.with_noun("flower", "flowers")}"
       on.mount={await animate(element)}
@@ -53,6 +55,12 @@ pub view Stage() {
       } else if game.can_play {
         <button on.click={atlas.close()}><Icon name={icons.flower}/>"Close the map"</button>
       }
+      if reading.can_open {
+        <button class.reading={reading.is_open} on.click={reading.toggle()}>
+          <Icon name={icons.search}/>
+          if reading.is_open { "Stop reading" } else { "Read seeds" }
+        </button>
+      }
     </div>
   </div>
 }
@@ -67,10 +75,13 @@ view WindVane() {
 fn drag(motion: gestures.Motion) {
   seen = @lens else return
   if atlas.is_open { return move_map(motion) }
-  if game.can_play and motion.pointer_count == 1 {
-    game.aim_at(seen.to_mountain(motion.x, motion.y))
-  }
+  if not game.can_play or motion.pointer_count != 1 { return }
+  point = seen.to_mountain(motion.x, motion.y)
+  if is_choosing_seeds() { reading.choose_near(point) } else { game.aim_at(point) }
 }
+
+// With no head to aim, the slope has nothing else for a pointer to do.
+fn is_choosing_seeds() -> Bool { reading.is_open or game.head is none }
 
 fn turn_wheel(event: PointerEvent) {
   if not atlas.is_open { return }
@@ -104,6 +115,7 @@ fn tap(x: F64, y: F64) {
   point = seen.to_mountain(x, y)
   if atlas.is_open { return atlas.trace_near(point, tap_reach / seen.scale) }
   if not game.can_play { return }
+  if is_choosing_seeds() { return reading.choose_near(point) }
   root = point.minus(Point(0.0, flowers.stem))
   if not game.pick_near(root, tap_reach / seen.scale) { game.aim_at(point) }
 }

@@ -73,6 +73,15 @@ pub fn outlook(prospect: Prospect, this_year: Int) -> Text {
   }
 }
 
+// Tells of a sleeper in this year's autumn.
+pub fn chance(prospect: Prospect, this_year: Int) -> Text {
+  match prospect {
+    :chance(year) if year == this_year + 1 => "Its chance is next spring, in year {year}."
+    :chance(year) => "Its chance is in year {year}."
+    :no_chance(lack) => "It has no chance: {reason(lack)}."
+  }
+}
+
 pub fn waiting(wait: Wait) -> Text {
   match wait {
     :next_bloom(year) => "Nothing is in flower. A flower will next bloom in year {year}."

@@ -50,3 +50,10 @@ pub fn Look.draw(self, brush: Brush, kind: Kind, at: Point, size: F64) {
 
   if self != :cross { flowers.draw_seed(brush, kind, at, size: size) }
 }
+
+// Circles the seed that's being read.
+pub fn draw_chosen(brush: Brush, at: Point, size: F64) {
+  for (color, width) in [("#fff", 3.0), ("#a8325e", 1.6)] {
+    brush.stroke(color, width * size, () => brush.circle(at, 10.0 * size))
+  }
+}

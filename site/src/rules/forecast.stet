@@ -100,11 +100,11 @@ pub fn tally(prospects: [Prospect]) -> List<(Prospect, Int)> {
 
   var counts = Map<Prospect, Int>()
   for prospect in prospects { counts.get_or_insert(prospect, 0) += 1 }
-  counts.map((prospect, count) => (prospect, count)).sorted_by(row => rank(row.0))
+  counts.map((prospect, count) => (prospect, count)).sorted_by(row => row.0.rank())
 }
 
-fn rank(prospect: Prospect) -> (Int, Int) {
-  match prospect {
+pub fn Prospect.rank(self) -> (Int, Int) {
+  match self {
     :chance(year) => (0, year)
     :no_chance(reason) => (1, Int(reason))
   }

@@ -1,0 +1,142 @@
+import test_tabs { BrowserTab, css, wait }
+import ./paint/camera { Camera, Frame }
+import ./playing {
+  burst, click_at, close_up, color_at, is_near, load, open_saved, point_at, settle,
+}
+import ./rules/meadow { Meadow }
+import ./rules/players
+import ./rules/forecast
+
+with test_tabs
+
+fn card(tab: BrowserTab) -> List<Text> { tab.texts(css(".seed-card :is(h2, p)")) }
+
+// The chosen head and the throw.
+fn aim(tab: BrowserTab) -> List<Text> {
+  tab.texts(css(`fieldset :is(h2, .sliders b, [aria-pressed="true"] strong)`))
+}
+
+fn reading_view(meadow: Meadow, frame: Frame = playing.frame) -> Camera {
+  sleepers = meadow.sleeping.map(seed => seed.spot.point())
+  frame.close_up(meadow.extent() + sleepers, meadow.weather(meadow.year + 1))
+}
+
+test "a sleeper tells its kind, height, years and chance, and leaves the aim as it was" {
+  set_time_limit(120s)
+  saved = players.uphill_until(2, 1, :heavy, 100)
+  (tab, meadow) = (open_saved(saved), saved.replay().meadow)
+  tab.click("Next flower")
+  before = aim(tab)
+  expect before[1..] == ["6 heavy seeds", "straight uphill", "100%"]
+  tab.click("Read seeds")
+  settle()
+  (camera, at) = (reading_view(meadow), meadow.sleeping[0].spot.point())
+  click_at(tab, camera, at)
+  expect card(tab) == [
+    "A heavy seed at 234 m",
+    "It fell in year 1. Its last spring is in year 4.",
+    "Its chance is next spring, in year 3.",
+  ]
+  expect is_near(color_at(tab, camera, at.plus(Point(10.0, 0.0))), 0xa8325e)
+
+  // Nor does a miss change it, whether that lands on a flower or slips into a drag.
+  click_at(tab, camera, Point(0.0, 110.0))
+  tab.pointer_down()
+  point_at(tab, camera, Point(-100.0, 100.0))
+  tab.pointer_up()
+  tab.click("Stop reading")
+  expect aim(tab) == before and card(tab) == []
+
+  // Once the reading is over, a click chooses a flower or aims, even if it's on a sleeper.
+  settle()
+  click_at(tab, close_up(meadow), Point(0.0, 110.0))
+  expect aim(tab)[0] == "Seed head at 100 m"
+  load(tab, players.uphill_until(2, 1, :light, 100))
+  settle()
+  sown = players.uphill_until(2, 1, :light, 100).replay().meadow
+  westmost = sown.sleeping.min_by(seed => seed.spot.x) else panic("no seed")
+  click_at(tab, close_up(sown), westmost.spot.point())
+  expect aim(tab)[2].ends_with("° left") and card(tab) == []
+}
+
+test "a click or a finger chooses the sleeper that it's on, even one far below the flowers" {
+  set_time_limit(180s)
+  saved = players.uphill_until(12, 9999, :light, 40)
+  (tab, meadow) = (open_saved(saved), saved.replay().meadow)
+  tab.set_reduced_motion(true)
+  before = aim(tab)
+  tab.click("Read seeds")
+  for is_phone in [false, true] {
+    if is_phone { tab.resize(390, 700) }
+    wait(500ms)
+    canvas = tab.bounding_box(css("canvas"))
+    camera = reading_view(meadow, frame: Frame { width: canvas.width, height: canvas.height })
+    for way in [0.0, 90.0, 180.0, 270.0] {
+      seed = meadow.sleeping.max_by(seed => seed.spot.point().dot(Point.toward(way, 1.0)))
+        else panic("no seed")
+      pixel = camera.to_screen(seed.spot.point())
+      if is_phone {
+        tab.finger_down(css("canvas"), pixel.x, pixel.y)
+        tab.finger_up()
+      } else {
+        click_at(tab, camera, seed.spot.point())
+      }
+
+      expect card(tab)[..2] == [
+        "A light seed at {seed.spot.height()} m",
+        "It fell in year {seed.fell}. Its last spring is in year {seed.fell + 5}.",
+      ]
+    }
+  }
+
+  box = tab.bounding_box(css(".seed-card"))
+  expect aim(tab) == before and box.y + box.height <= 700.0
+}
+
+test "the card's buttons reach every sleeper" {
+  set_time_limit(120s)
+  tab = open_saved(players.uphill_until(2, 1, :light, 100))
+  tab.click("Read seeds")
+  first = card(tab)
+  var verdicts = List<Text>()
+  for _ in 0..20 {
+    verdicts.push(card(tab)[2])
+    tab.click("Next seed")
+  }
+
+  expect card(tab) == first and first[2] == "Its chance is next spring, in year 3."
+  others = [
+    "Its chance is in year 4.",
+    "Its chance is in year 5.",
+    "It has no chance: poor soil.",
+    "It has no chance: shade.",
+  ]
+  expect verdicts.count(verdict => verdict == first[2]) == 7
+  expect others.map(text => verdicts.count(verdict => verdict == text)) == [6, 1, 3, 3]
+}
+
+test "a burst, the map or another tab's move ends the reading" {
+  set_time_limit(120s)
+  tab = open_saved(players.uphill_until(2, 1, :light, 100))
+  tab.click("Read seeds")
+  load(tab, players.uphill_until(2, 1, :heavy, 10))
+  expect card(tab) == []
+  tab.click("Read seeds")
+  expect card(tab)[2] == "It has no chance: no room."
+  for step in ["Map", "Close the map"] { tab.click(step) }
+  expect card(tab) == []
+  tab.click("Read seeds")
+  burst(tab)
+  expect card(tab) == [] and tab.is_visible("Read seeds")
+  load(tab, players.uphill_until(1, 1, :light, 100))
+  expect not tab.is_visible("Read seeds")
+}
+
+test "when nothing is in flower, a click on a sleeper reads it at once" {
+  set_time_limit(120s)
+  saved = players.uphill_until(15, 53, :light, 100)
+  (tab, meadow) = (open_saved(saved), saved.replay().meadow)
+  place = forecast.of_sleepers(meadow).find(:chance(17)) else panic("no chance")
+  click_at(tab, close_up(meadow), meadow.sleeping[place].spot.point())
+  expect card(tab)[2] == "Its chance is in year 17."
+}
