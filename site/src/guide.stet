@@ -86,6 +86,7 @@ pub view Guide(on.close) {
     <details>
       <summary>"Keys"</summary>
       <shortcuts.Sheet commands={keys.commands}/>
+      <shortcuts.Sheet commands={keys.reading_commands}/>
       <shortcuts.Sheet commands={keys.map_commands}/>
     </details>
   </dialog.Dialog>

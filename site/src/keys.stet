@@ -2,6 +2,7 @@
 import widgets/shortcuts { Command }
 import ./atlas
 import ./game
+import ./reading
 import ./rules/flight { Throw }
 import ./stage
 
@@ -14,6 +15,9 @@ pub type Action =
   | skip
   | map
   | look(Int, Int)
+  | read_seeds
+  | seek(Int, Int)
+  | stop_reading
 
 pub const commands: List<Command<Action>> = [
   Command { id: :tilt(-5), label: "Tilt left", keys: "left" },
@@ -26,6 +30,16 @@ pub const commands: List<Command<Action>> = [
   Command { id: :burst, label: "Burst", keys: "b" },
   Command { id: :skip, label: "Skip ahead", keys: "escape" },
   Command { id: :map, label: "Open or close the map", keys: "m" },
+  Command { id: :read_seeds, label: "Read seeds", keys: "r" },
+]
+
+// These take over the arrow keys while a seed is being read.
+pub const reading_commands: List<Command<Action>> = [
+  Command { id: :seek(-1, 0), label: "Read the next seed to the left", keys: "left" },
+  Command { id: :seek(1, 0), label: "Read the next seed to the right", keys: "right" },
+  Command { id: :seek(0, 1), label: "Read the next seed up", keys: "up" },
+  Command { id: :seek(0, -1), label: "Read the next seed down", keys: "down" },
+  Command { id: :stop_reading, label: "Stop reading", keys: "escape" },
 ]
 
 // These take over the arrow keys while the map is zoomed in.
@@ -39,7 +53,7 @@ pub const map_commands: List<Command<Action>> = [
 var listener = shortcuts.Listener()
 
 pub fn press(event: KeyEvent) {
-  usable = (commands + map_commands).filter(command => applies(command.id))
+  usable = (reading_commands + commands + map_commands).filter(command => applies(command.id))
   if @listener.press(event, usable) is some(chosen) { perform(chosen) }
 }
 
@@ -53,6 +67,8 @@ fn applies(chosen: Action) -> Bool {
     :skip => game.passing is not none
     :map | :pick(_) => game.passing is none
     :look(_, _) => atlas.zoomed is not none
+    :read_seeds => reading.can_open
+    :seek(_, _) | :stop_reading => reading.is_open
     else => game.can_play and not atlas.is_open
   }
 }
@@ -65,10 +81,14 @@ fn perform(chosen: Action) {
       game.set_throw(Throw { ..throw, burst: (throw.burst + step).clamp(10, 100) })
     :swap_seeds =>
       game.set_throw(Throw { ..throw, kind: if throw.kind == :light { :heavy } else { :light } })
+    :pick(step) if reading.is_open => reading.step(step, 0)
     :pick(step) => if atlas.is_open { atlas.trace_next(step) } else { game.pick_next(step) }
     :burst => game.pass_year()
     :skip => game.finish_year()
     :map => if atlas.is_open { atlas.close() } else { atlas.open() }
     :look(right, up) => stage.look(right, up)
+    :read_seeds => reading.toggle()
+    :seek(right, up) => reading.step(right, up)
+    :stop_reading => reading.close()
   }
 }

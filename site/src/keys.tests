@@ -75,7 +75,8 @@ test "the guide lists every key" {
   tab = open_game()
   tab.click("How to play")
   tab.click("Keys")
-  expect tab.texts(css(".guide dt")) == (commands + map_commands).map(command => command.label)
+  expect tab.texts(css(".guide dt"))
+    == (commands + reading_commands + map_commands).map(command => command.label)
 }
 
 // Presses the arrow keys until the target is as near the middle as they can bring it.

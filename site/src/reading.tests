@@ -115,6 +115,36 @@ test "the card's buttons reach every sleeper" {
   expect others.map(text => verdicts.count(verdict => verdict == text)) == [6, 1, 3, 3]
 }
 
+test "the keys go through every sleeper, across and upward, and leave the aim as it was" {
+  set_time_limit(120s)
+  saved = players.uphill_until(2, 1, :light, 100)
+  (tab, seeds) = (open_saved(saved), saved.replay().meadow.sleeping)
+  before = aim(tab)
+  tab.press("r")
+  across = seeds.sorted_by(seed => (seed.spot.x, seed.spot.y))
+  upward = seeds.sorted_by(seed => (seed.spot.y, seed.spot.x))
+  tours = [
+    ("right", across), ("left", across.reversed()), ("n", across), ("p", across.reversed()),
+    ("up", upward), ("down", upward.reversed()),
+  ]
+  for (key, in_line) in tours {
+    var titles = ""
+    for _ in seeds {
+      tab.press(key)
+      titles.add(tab.texts(css(".seed-card h2"))[0])
+    }
+
+    // A tour may begin anywhere, since it wraps round.
+    tour = in_line.map(seed => "A light seed at {seed.spot.height()} m").join("")
+    expect (titles + titles).contains(tour)
+  }
+
+  tab.press("escape")
+  expect card(tab) == [] and aim(tab) == before
+  tab.press("left")
+  expect aim(tab)[2] == "5° left"
+}
+
 test "a burst, the map or another tab's move ends the reading" {
   set_time_limit(120s)
   tab = open_saved(players.uphill_until(2, 1, :light, 100))

@@ -35,6 +35,6 @@ pub view SeedCard() {
     />
     <p>"It fell in year {seed.fell}. Its last spring is in year {seed.last_spring()}."</p>
     <p><b>{words.chance(prospect, game.now.year)}</b></p>
-    <small>"Tap the slope to read another seed."</small>
+    <small>"For another, tap it or use the arrow keys."</small>
   </div>
 }
