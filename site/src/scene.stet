@@ -61,13 +61,12 @@ fn draw_play(brush: Brush, camera: Camera, seconds: F64) {
     film.draw(brush, progress, seconds)
     air.draw_snow(brush, camera.frame, progress.snow(), seconds)
   } else {
-    zones.draw_labels(brush, camera, @heat_line)
-    brush.look_through(camera)
     looks.draw_all(brush, game.now.sleeping, @seed_looks, looks.size_at(camera.scale))
 
     // The flowers fade while seeds are being read, so that they hide none.
     brush.faded(if reading.is_open { 0.35 } else { 1.0 }, () => draw_autumn(brush, seconds))
-    if reading.sleeper is some((seed, _)) { looks.draw_chosen(brush, seed.spot.point(), looks.size_at(camera.scale)) }
+    zones.draw_labels(brush, camera, @heat_line)
+    draw_marker(brush, camera)
   }
 
   air.draw_wind(brush, camera.frame, game.weather.wind, seconds)
@@ -79,4 +78,14 @@ fn draw_autumn(brush: Brush, seconds: F64) {
   }
 
   if game.head_root is some(root) { aiming.draw(brush, root, game.throw, game.weather.wind) }
+}
+
+// Only the mark of what's being read or aimed at goes over the labels.
+fn draw_marker(brush: Brush, camera: Camera) {
+  brush.look_through(camera)
+  if reading.sleeper is some((seed, _)) {
+    looks.draw_chosen(brush, seed.spot.point(), looks.size_at(camera.scale))
+  } else if game.head_root is some(root) {
+    aiming.draw_middle(brush, root, game.throw, game.weather.wind)
+  }
 }

@@ -26,7 +26,16 @@ pub view SleeperCounts() {
 // This takes the focus, which brings it into view in a notebook that has been scrolled.
 pub view SeedCard() {
   (seed, prospect) = reading.sleeper else return
-  <div class="seed-card" role="group" aria-label="The chosen seed" aria-live="polite" aria-atomic="true" tabindex="-1" autofocus>
+
+  <div
+    class="seed-card"
+    role="group"
+    aria-label="The chosen seed"
+    aria-live="polite"
+    aria-atomic="true"
+    tabindex="-1"
+    autofocus
+  >
     <Picker
       title="A {seed.kind.name} seed at {words.meters(seed.spot.height())}"
       count={game.now.sleeping.size}

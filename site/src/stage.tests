@@ -98,6 +98,39 @@ test "the hint is clear of the label below the heat line" {
   }
 }
 
+test "no flower or seed is drawn over a label" {
+  set_time_limit(180s)
+  saved = Player.careful.record_until(50, 3)
+  (tab, meadow) = (open_saved(saved), saved.replay().meadow)
+  camera = close_up(meadow)
+  things = meadow.extent() + meadow.sleeping.map(seed => seed.spot.point())
+  cold = zones.label_at(camera, F64(meadow.weather(51).frost_line()), -13.0)
+  for (label, reach) in [(zones.label_at(camera, 1060.0, 0.0), 18), (cold, 60)] {
+    expect things.any(thing => camera.to_screen(thing).distance(label) < F64(reach))
+
+    // These rows are the paper above and below the words.
+    for x in -reach..=reach by 4 {
+      for y in [-8.0, 8.0] {
+        color = tab.color_at(css("canvas"), label.x + F64(x), label.y + y)
+        expect min(color.r, min(color.g, color.b)) > 210
+      }
+    }
+  }
+}
+
+test "the summit's label steps aside for the snow's" {
+  set_time_limit(120s)
+  saved = Journal { mountain: 3, moves: Player.careful.record(3).moves[..17] }
+  (tab, camera) = (open_saved(saved), close_up(saved.replay().meadow))
+  (summit, cold) = (
+    zones.label_at(camera, 1060.0, 0.0),
+    zones.label_at(camera, F64(Meadow(3).weather(19).frost_line()), -13.0),
+  )
+  expect (summit.y - cold.y).abs() < 10.0
+  expect is_near(tab.color_at(css("canvas"), cold.x + 120.0, summit.y - 8.0), 0xfffcf2)
+  expect not is_near(tab.color_at(css("canvas"), summit.x, summit.y - 8.0), 0xfffcf2)
+}
+
 test "nothing that's clicked at random breaks the page" {
   set_time_limit(180s)
   tab = open_saved(Player.careful.record(2))

@@ -19,9 +19,14 @@ pub fn draw(brush: Brush, root: Point, throw: Throw, wind: Point) {
 
   brush.stroke("#fff", 4.4, () => outline_arrow(brush, root, tip))
   brush.stroke(ink, 2.0, () => outline_arrow(brush, root, tip))
-  brush.disc("#fff", ring.center, 3.8)
-  brush.disc(ink, ring.center, 2.6)
   draw_ripe_head(brush, root, throw)
+}
+
+// Marks the spot that the outlook tells of.
+pub fn draw_middle(brush: Brush, root: Point, throw: Throw, wind: Point) {
+  middle = throw.landing(root, wind).center
+  brush.disc("#fff", middle, 3.8)
+  brush.disc(ink, middle, 2.6)
 }
 
 fn outline_arrow(brush: Brush, from: Point, tip: Point) {

@@ -32,7 +32,13 @@ pub fn Look.draw(self, brush: Brush, kind: Kind, at: Point, size: F64) {
     :cross => {
       ends = [45.0, 225.0, 135.0, 315.0].map(way => at.plus(Point.toward(way, radius)))
       for (color, width) in [("#ffffff48", 1.8), ("#3a302890", 0.8)] {
-        brush.stroke(color, width * size, () => brush.line([ends[0], ends[1], at, ends[2], ends[3]]))
+        brush.stroke(color, width * size, () => brush.line([
+          ends[0],
+          ends[1],
+          at,
+          ends[2],
+          ends[3],
+        ]))
       }
     }
     :halo => {

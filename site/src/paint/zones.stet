@@ -30,8 +30,12 @@ pub fn draw_labels(brush: Brush, camera: Camera, heat_line: F64) {
   frost_line = heat_line + F64(warmest - coldest)
   brush.look_at_screen()
   brush.tag("↓ too warm next spring", "#8a3a12", label_at(camera, heat_line, 13.0))
-  brush.tag("↑ too cold next spring", "#2b5680", label_at(camera, frost_line, -13.0))
-  brush.tag("summit", "#5b3d8f", label_at(camera, F64(summit_height), 0.0))
+  (cold, summit) = (label_at(camera, frost_line, -13.0), label_at(camera, F64(summit_height), 0.0))
+  brush.tag("↑ too cold next spring", "#2b5680", cold)
+
+  // As the snow line passes the summit's, that label steps aside.
+  is_in_the_way = (summit.y - cold.y).abs() < 21.0
+  brush.tag("summit", "#5b3d8f", if is_in_the_way { Point(cold.x + 120.0, summit.y) } else { summit })
 }
 
 // A label sits `drop` pixels below its line, as far left as the screen and the mountain allow.

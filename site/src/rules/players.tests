@@ -36,6 +36,18 @@ fn Player.play_out(self, number: Int) -> (Meadow, Journal) {
   (meadow, journal)
 }
 
+// Plays on to this year's autumn, even past the summit.
+pub fn Player.record_until(self, year: Int, number: Int) -> Journal {
+  var (meadow, journal) = @play_out(number)
+  while meadow.year < year {
+    move = @choose(meadow)
+    _ = meadow.pass_year(move)
+    journal.moves.push(move)
+  }
+
+  journal
+}
+
 // A game in which each throw is a full one at this tilt, from the flower that's farthest that way.
 pub fn wander(number: Int, tilt: Tilt, years: Int) -> Journal {
   var meadow = Meadow(number), journal = Journal { mountain: number }
