@@ -46,6 +46,26 @@ test "the land is painted as the rules have it, in the guide's colors" {
   }
 }
 
+test "under the snow, the soils and the rock differ as much as they do without it" {
+  set_time_limit(120s)
+  saved = Journal { moves: Player.careful.record(1).moves[..12] }
+  (tab, meadow) = (open_saved(saved), saved.replay().meadow)
+  tab.type("Burst", "10")
+  wait(500ms)
+  colors = [Ground.deep_soil, Ground.thin_soil, Ground.scree].map(ground => {
+    patch =
+      patch_of(ground, meadow.mountain, meadow.weather(14).frost_line()) else panic("no patch")
+    color_at(tab, close_up(meadow), patch)
+  })
+
+  // Of the guide's three colors, the nearest two are 73 apart by this measure.
+  for i, one in colors {
+    other = colors[(i + 1) % 3]
+    expect one.b > 140
+    expect (one.r - other.r).abs() + (one.g - other.g).abs() + (one.b - other.b).abs() >= 65
+  }
+}
+
 test "with reduced motion, the camera cuts straight to the map" {
   set_time_limit(120s)
   tab = open_game()

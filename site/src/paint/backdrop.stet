@@ -34,8 +34,10 @@ fn Backdrop.paint(edit self, setting: Setting) {
   brush.wipe(setting.camera.frame)
   land.draw(brush, setting.camera, @ground)
   brush.look_through(setting.camera)
-  brush.faded(if setting.is_night { 0.3 } else { 1.0 }, () => zones.draw(brush, setting.heat_line))
+  opacity = if setting.is_night { 0.3 } else { 1.0 }
+  brush.faded(opacity, () => zones.draw(brush, setting.heat_line))
   sky.draw_behind(brush, setting.camera)
+  brush.faded(opacity, () => zones.draw_snow(brush, setting.heat_line, land.outline(@mountain)))
   scenery.draw(brush, @mountain)
   @painted = setting
 }

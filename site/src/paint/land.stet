@@ -45,7 +45,7 @@ pub fn draw(brush: Brush, camera: Camera, picture: HTMLCanvasElement) {
   brush.pen.draw_image(picture, corner.x, corner.y, span.x * camera.scale, span.y * camera.scale)
 }
 
-fn outline(mountain: Mountain) -> List<Point> {
+pub fn outline(mountain: Mountain) -> List<Point> {
   ridge = List.filled_by(471, i => {
     x = F64(i) * span.x / 470.0 - half_width
     Point(x, mountain.skyline(x))

@@ -16,14 +16,25 @@ pub fn draw(brush: Brush, heat_line: F64) {
   tint(brush, "#e6a25899", contour(heat_line), below_all)
   tint(brush, "#d0763c38", ragged(heat_line - 26.0), below_all)
   tint(brush, "#b85c3a2e", ragged(heat_line - 110.0), below_all)
-  tint(brush, "#e6f0ff6b", contour(frost_line), above_all)
-  tint(brush, "#f0f6ff48", ragged(frost_line + 24.0), above_all)
-  tint(brush, "#f8fbff38", ragged(frost_line + 110.0), above_all)
-  tint(brush, "#ffffff30", ragged(frost_line + 260.0), above_all)
   brush.stroke("#b4501e", 1.2, () => brush.line(contour(heat_line)))
   brush.stroke("#ffffff", 1.2, () => brush.line(contour(frost_line)))
   brush.dash("#5b3d8f", 1.6, () => brush.line(contour(F64(summit_height))))
   brush.pen.global_composite_operation = :source_over
+}
+
+// The snow adds its light to the land's, where a veil of white would wash out the soils. That
+// would light up the sky too, so it's kept inside the mountain's outline.
+pub fn draw_snow(brush: Brush, heat_line: F64, outline: [Point]) {
+  frost_line = heat_line + F64(warmest - coldest)
+  brush.pen.save()
+  brush.pen.begin_path()
+  brush.line(outline)
+  brush.pen.clip()
+  brush.pen.global_composite_operation = :lighter
+  tint(brush, "rgb(36 37 60)", contour(frost_line), above_all)
+  tint(brush, "rgb(15 14 20)", ragged(frost_line + 24.0), above_all)
+  tint(brush, "rgb(9 7 9)", ragged(frost_line + 110.0), above_all)
+  brush.pen.restore()
 }
 
 pub fn draw_labels(brush: Brush, camera: Camera, heat_line: F64) {
@@ -35,7 +46,11 @@ pub fn draw_labels(brush: Brush, camera: Camera, heat_line: F64) {
 
   // As the snow line passes the summit's, that label steps aside.
   is_in_the_way = (summit.y - cold.y).abs() < 21.0
-  brush.tag("summit", "#5b3d8f", if is_in_the_way { Point(cold.x + 120.0, summit.y) } else { summit })
+  brush.tag(
+    "summit",
+    "#5b3d8f",
+    if is_in_the_way { Point(cold.x + 120.0, summit.y) } else { summit },
+  )
 }
 
 // A label sits `drop` pixels below its line, as far left as the screen and the mountain allow.
