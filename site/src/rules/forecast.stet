@@ -84,8 +84,13 @@ fn foresee(seed: Seed, growing: [Plant], now: Meadow) -> Prospect {
   // A lack is the reason only if it's the same in every spring.
   var reason = here.lack(seed.kind) else :room
   for year in now.year + 1..=seed.last_spring() {
-    lack =
-      Conditions { ..here, temperature: now.weather(year).temperature(seed.spot) }.lack(seed.kind)
+    invariant is_shut_until(year - 1, seed.kind, seed.spot, now)
+    invariant reason == first_reason(max(year - 1, now.year + 1), seed.kind, seed.spot, now)
+
+    temperature = now.weather(year).temperature(seed.spot)
+    lack = Conditions { ..here, temperature }.lack(seed.kind)
+    prove is_open_to(seed.kind, seed.spot, year, now.plants, now.mountain)
+      == (lack is none and neighbors.all(plant => plant.last_year < year))
     if lack is none and neighbors.all(plant => plant.last_year < year) { return :chance(year) }
     if lack != reason { reason = :room }
   }
@@ -99,7 +104,17 @@ pub fn tally(prospects: [Prospect]) -> List<(Prospect, Int)> {
   claim every row in result { 0 < row.1 == prospects.count(other => other == row.0) }
 
   var counts = Map<Prospect, Int>()
-  for prospect in prospects { counts.get_or_insert(prospect, 0) += 1 }
+  for done, prospect in prospects {
+    invariant counts.values().sum() == done
+    invariant every some_prospect: Prospect {
+      (counts.get(some_prospect) else 0) == prospects[..done].count(other => other == some_prospect)
+    }
+
+    invariant every _, count in counts { count > 0 }
+
+    counts.get_or_insert(prospect, 0) += 1
+  }
+
   counts.map((prospect, count) => (prospect, count)).sorted_by(row => row.0.rank())
 }
 
