@@ -152,9 +152,31 @@ pub fn outcomes(now: Meadow, turn: Turn, head: Int) -> List<Outcome> {
 // What waiting will bring, and in which year.
 pub type Wait = next_bloom(Int) | last_seed_dies(Int)
 
+// None of the sleepers can sprout in any spring of its life, up to this one.
+pub spec fn all_sleep_through(last: Int, now: Meadow) -> Bool {
+  every seed in now.sleeping {
+    every year: Int {
+      if now.year < year <= last and year <= seed.last_spring() {
+        not is_open_to(seed.kind, seed.spot, year, now.plants, now.mountain)
+      }
+    }
+  }
+}
+
 // This is for a meadow that has nothing in flower. It's none once the last seed has died.
 pub fn of_waiting(now: Meadow) -> Wait? {
   claim (result is none) == now.sleeping.is_empty()
+  claim if result is some(:next_bloom(year)) {
+    year > now.year and all_sleep_through(year - 1, now) and any seed in now.sleeping {
+      year <= seed.last_spring() and is_open_to(seed.kind, seed.spot, year, now.plants, now.mountain)
+    }
+  }
+
+  claim if result is some(:last_seed_dies(year)) {
+    all_sleep_through(year, now)
+      and now.sleeping.all(seed => seed.last_spring() <= year)
+      and now.sleeping.any(seed => seed.last_spring() == year)
+  }
 
   if of_sleepers(now).filter_map(prospect => prospect.year()).min() is some(year) {
     return :next_bloom(year)

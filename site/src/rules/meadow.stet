@@ -203,6 +203,8 @@ pub fn Meadow.pass_year(edit self, aim: Aim?) -> Turn {
     every id in old @plants.size..@plants.size { bloomed(@plants[id], result.seeds, result.fates) }
   }
 
+  claim every id in old @plants.size..@plants.size { @plants[id].first_year == @year }
+
   // A seed sprouts just when it can. If it can't, it sleeps until its springs are used up.
   claim if succeeds {
     every i, seed in result.seeds {

@@ -3,6 +3,7 @@
 import ./autumn { Aim }
 import ./forecast
 import ./meadow { Meadow }
+import ./seed { Seed }
 import ./spring { Fate }
 
 fn has_sprouted(fate: Fate) -> Bool { fate is :blooms | :crowded_out }
@@ -43,4 +44,133 @@ pub fn nothing_sprouts_early(now: Meadow, place: Int, moves: [Aim?]) -> Bool {
   }
 
   true
+}
+
+// When nothing is in flower, waiting brings just what was foretold, in just that year.
+pub fn waiting_ends_as_foreseen(now: Meadow) -> Bool {
+  require now.flowers().is_empty() and now.has_living_seed()
+  claim result
+
+  wait = forecast.of_waiting(now) else return false
+  year = match wait {
+    :next_bloom(when) | :last_seed_dies(when) => when
+  }
+
+  var later = copy now
+  while later.year < year - 1 {
+    invariant now.year <= later.year < year and is_only_older(later, now)
+
+    if not sleep_a_year(edit later, now) { return false }
+  }
+
+  later.year + 1 == year and match wait {
+    :next_bloom(_) => blooms_next_spring(later, year)
+    :last_seed_dies(_) => dies_out_next_spring(later)
+  }
+}
+
+fn blooms_next_spring(now: Meadow, year: Int) -> Bool {
+  proved require now.plants.all(plant => plant.last_year < now.year) and year == now.year + 1
+  proved require any seed in now.sleeping {
+    meadow.is_open_to(seed.kind, seed.spot, year, now.plants, now.mountain)
+  }
+
+  claim result
+
+  var after = copy now
+  turn = after.pass_year(none) catch _ { return false }
+  prove turn.seeds == now.sleeping
+  prove every i, seed in now.sleeping {
+    has_sprouted(turn.fates[i])
+      == meadow.is_open_to(seed.kind, seed.spot, now.year + 1, now.plants, now.mountain)
+  }
+
+  proof one_seedling_always_wins(turn.seeds, turn.fates)
+  prove turn.fates.count(fate => fate == :blooms) > 0
+  prove after.plants[now.plants.size].blooms_in(after.year)
+  not after.flowers().is_empty()
+}
+
+fn dies_out_next_spring(now: Meadow) -> Bool {
+  proved require now.plants.all(plant => plant.last_year < now.year) and not now.sleeping.is_empty()
+  proved require every seed in now.sleeping {
+    seed.last_spring() == now.year + 1
+      and not meadow.is_open_to(seed.kind, seed.spot, now.year + 1, now.plants, now.mountain)
+  }
+
+  claim result
+
+  var after = copy now
+  turn = after.pass_year(none) catch _ { return false }
+  prove turn.seeds == now.sleeping
+  prove every fate in turn.fates { fate is :dies(_) }
+  not after.has_living_seed()
+}
+
+// Nothing has changed since `now`, except that the seeds whose springs are used up have gone.
+spec fn is_only_older(later: Meadow, now: Meadow) -> Bool {
+  identical(later.mountain, now.mountain)
+    and later.plants == now.plants
+    and (every plant in now.plants { plant.last_year < now.year })
+    and (every seed in later.sleeping { now.sleeping.has(seed) })
+    and every seed in now.sleeping {
+      if seed.last_spring() > later.year { later.sleeping.has(seed) }
+    }
+}
+
+// Waits for a spring, and returns whether the game goes on with still nothing in flower.
+fn sleep_a_year(edit later: Meadow, now: Meadow) -> Bool {
+  proved require is_only_older(later, now) and now.year <= later.year
+  proved require every seed in now.sleeping {
+    if later.year < seed.last_spring() {
+      not meadow.is_open_to(seed.kind, seed.spot, later.year + 1, now.plants, now.mountain)
+    }
+  }
+
+  proved require any seed in now.sleeping { seed.last_spring() > later.year + 1 }
+  claim result and later.year == old later.year + 1 and is_only_older(later, now)
+
+  turn = later.pass_year(none) catch _ { return false }
+  prove turn.seeds == old later.sleeping
+  prove every i in 0..turn.seeds.size { not has_sprouted(turn.fates[i]) }
+  prove later.plants == now.plants
+  prove every i, seed in turn.seeds {
+    (turn.fates[i] is :sleeps(_)) == (seed.last_spring() > later.year)
+  }
+
+  prove every i, seed in turn.seeds {
+    if turn.fates[i] is :sleeps(_) { later.sleeping.has(seed) }
+  }
+
+  prove every seed in later.sleeping { turn.seeds.has(seed) }
+  later.flowers().is_empty() and later.has_living_seed()
+}
+
+// The best fed of the seedlings has no rival that outranks it.
+proof fn one_seedling_always_wins(seeds: [Seed], fates: [Fate]) {
+  require spring.losers_had_a_rival(seeds, fates)
+  require any i in 0..seeds.size { has_sprouted(fates[i]) }
+  claim fates.has(:blooms)
+
+  prove fates[best_seedling(seeds, fates, seeds.size)] == :blooms
+}
+
+// The place of the seedling that outranks all the others among the first few seeds, or else -1.
+spec fn best_seedling(seeds: [Seed], fates: [Fate], count: Int) -> Int {
+  require 0 <= count <= seeds.size and fates.size == seeds.size
+  decreases count
+  claim -1 <= result < count and (result == -1 or has_sprouted(fates[result]))
+  claim every i in 0..count {
+    if has_sprouted(fates[i]) and i != result {
+      result >= 0 and not spring.outranks(seeds, i, result)
+    }
+  }
+
+  if count == 0 { return -1 }
+  (best, last) = (best_seedling(seeds, fates, count - 1), count - 1)
+  if has_sprouted(fates[last]) and (best == -1 or spring.outranks(seeds, last, best)) {
+    last
+  } else {
+    best
+  }
 }

@@ -8,3 +8,9 @@ test "the promises hold of every sleeper of a game that's sown into the snow" {
   expect next_spring_is_as_foreseen(now, place, moves[1])
   expect nothing_sprouts_early(now, place, moves[1..])
 }
+
+test "the promise of a wait holds, whether it ends in a bloom or in the last seed's death" {
+  saved =
+    each(players.uphill_until(15, 53, :light, 100), players.uphill_until(14, 9999, :light, 40))
+  expect waiting_ends_as_foreseen(saved.replay().meadow)
+}
