@@ -102,6 +102,7 @@ fn foresee(seed: Seed, growing: [Plant], now: Meadow) -> Prospect {
 pub fn tally(prospects: [Prospect]) -> List<(Prospect, Int)> {
   claim result.sum(row => row.1) == prospects.size
   claim every row in result { 0 < row.1 == prospects.count(other => other == row.0) }
+  claim every prospect in prospects { result.any(row => row.0 == prospect) }
 
   var counts = Map<Prospect, Int>()
   for done, prospect in prospects {

@@ -46,6 +46,15 @@ pub fn nothing_sprouts_early(now: Meadow, place: Int, moves: [Aim?]) -> Bool {
   true
 }
 
+// The report of a throw has one outcome for each of the head's 24 or 6 seeds.
+pub fn every_thrown_seed_is_reported(now: Meadow, aim: Aim) -> Bool {
+  claim result
+
+  var after = copy now
+  turn = after.pass_year(aim) catch _ { return true }
+  forecast.outcomes(after, turn, aim.head).size == if aim.throw.kind == :light { 24 } else { 6 }
+}
+
 // When nothing is in flower, waiting brings just what was foretold, in just that year.
 pub fn waiting_ends_as_foreseen(now: Meadow) -> Bool {
   require now.flowers().is_empty() and now.has_living_seed()
