@@ -169,7 +169,8 @@ pub fn of_waiting(now: Meadow) -> Wait? {
   claim (result is none) == now.sleeping.is_empty()
   claim if result is some(:next_bloom(year)) {
     year > now.year and all_sleep_through(year - 1, now) and any seed in now.sleeping {
-      year <= seed.last_spring() and is_open_to(seed.kind, seed.spot, year, now.plants, now.mountain)
+      year <= seed.last_spring()
+        and is_open_to(seed.kind, seed.spot, year, now.plants, now.mountain)
     }
   }
 

@@ -29,6 +29,8 @@ pub fn nothing_sprouts_early(now: Meadow, place: Int, moves: [Aim?]) -> Bool {
   var later = copy now
   for move in moves {
     invariant later.year >= now.year and identical(later.mountain, now.mountain)
+
+    // Every flower that the forecast counted is still there, so later ones can only take more room.
     invariant later.plants.size >= now.plants.size and later.plants[..now.plants.size] == now.plants
 
     spec before = later
@@ -88,11 +90,6 @@ fn blooms_next_spring(now: Meadow, year: Int) -> Bool {
 
   var after = copy now
   turn = after.pass_year(none) catch _ { return false }
-  prove turn.seeds == now.sleeping
-  prove every i, seed in now.sleeping {
-    has_sprouted(turn.fates[i])
-      == meadow.is_open_to(seed.kind, seed.spot, now.year + 1, now.plants, now.mountain)
-  }
 
   proof one_seedling_always_wins(turn.seeds, turn.fates)
   prove turn.fates.count(fate => fate == :blooms) > 0
@@ -111,7 +108,6 @@ fn dies_out_next_spring(now: Meadow) -> Bool {
 
   var after = copy now
   turn = after.pass_year(none) catch _ { return false }
-  prove turn.seeds == now.sleeping
   prove every fate in turn.fates { fate is :dies(_) }
   not after.has_living_seed()
 }
@@ -151,7 +147,6 @@ fn sleep_a_year(edit later: Meadow, now: Meadow) -> Bool {
     if turn.fates[i] is :sleeps(_) { later.sleeping.has(seed) }
   }
 
-  prove every seed in later.sleeping { turn.seeds.has(seed) }
   later.flowers().is_empty() and later.has_living_seed()
 }
 
