@@ -6,7 +6,7 @@ A game on a canvas. The mountain is warming, and a meadow can move only as seeds
 
 Then open the address that it prints. Stet's pages are experimental, and this one has only been tried in Chromium.
 
-Click a flower to choose it, drag to set its tilt and burst, choose 24 light seeds or 6 heavy ones, and burst it. The map traces every living flower back to the first, and can replay the climb. "How to play" has the legend and the keys. The game is saved in the browser, and a mountain's number settles its land and weather.
+Click a flower to choose it, drag to set its tilt and burst, choose 24 light seeds or 6 heavy ones, and burst it. "Read seeds" tells what lies ahead of any sleeping seed. The map traces every living flower back to the first, and can replay the climb. "How to play" has the legend and the keys. The game is saved in the browser, and a mountain's number settles its land and weather.
 
 ## What the owner has settled
 
@@ -19,7 +19,8 @@ Click a flower to choose it, drag to set its tilt and burst, choose 24 light see
 
 A seed's **chance** is the first spring left in its life when its spot meets its needs, and no flower now growing will still be standing near enough to keep it asleep. That counts flowers' deaths by age and by heat, ignores seedlings still to come, and is worked out afresh each autumn. A seed with no chance has one reason, the first that fits: poor soil, shade, too cold in every spring that it has left, too warm in every one, or no room.
 
-- **The slope** gives a sleeper one of three looks: a chance next spring, a later chance, or none. Any sleeper can be chosen and read, which never changes the throw or the chosen head.
+- **The slope** gives a sleeper two leaves for a chance next spring, a halo for a later one, and a faint cross for none.
+- **"Read seeds",** or the R key, widens the view to every sleeper and opens a card on the one whose chance is soonest. Until it's closed, a click, a drag or an arrow key only chooses another sleeper, and never changes the throw or the chosen head. Outside it they aim, even on top of a seed. Escape, a burst or the map closes it. When nothing is in flower, a click on the slope opens it.
 - **The notebook** counts the sleepers by the year of their chance, and the rest by reason, leaving out zeros. The counts never push the burst button out of view.
 - **The outlook** gives the chance or reason of a seed that stopped at the middle of the ring this autumn, or says that it would be lost off dry land.
 - **The report** begins with what became of the aimed head's 24 or 6 seeds, unless the year had no throw.
@@ -46,12 +47,16 @@ These are proved of the code in site/src/rules. They cover calls that return, an
 - The aimed head lets go of 24 light seeds or 6 heavy ones, every other flower of two of its own kind, and no other plant of any. A heavy seed has more food than a light one.
 - A seed's path begins at its parent, and the seed lies where that path ends, to the nearest meter. A plant has no position but its seed's.
 - Every seed stops, wherever the stones are, and rolls for three seconds at most. A mountain's stones are more than 8 m apart. Working out a year, a saved game or the map's family always comes to an end.
-- A seed sprouts just when it's at 8 to 10 °C, in deep soil and sun, and clear of every plant that's still alive that spring. A heavy one can also take thin soil and half shade. The outlook for a spot next spring follows the same rule.
+- A seed sprouts just when it's at 8 to 10 °C, in deep soil and sun, and clear of every plant that's still alive that spring. A heavy one can also take thin soil and half shade.
 - A seed that doesn't sprout dies in its fifth spring, or its third if it's heavy, or at once if it missed dry land. Until then it sleeps.
 - A seedling blooms just when it beats every seedling that crowds it. More food wins, and a tie goes to the seed that was released first.
 - Each seedling that wins becomes one plant, each seed that sleeps is kept once, and nothing else is added.
 - No two flowers are ever crowded, whichever years they sprouted in. Each blooms for three years, unless the heat catches it first.
 - A year can pass just when a flower or a sleeping seed remains, and the aim names a ripe head if there is one.
+- Each sleeper's chance or reason, and the outlook's, is the one that's defined above.
+- Whatever is thrown, a sleeper sprouts next spring just when that's its chance. Whatever is thrown in later years, it never sprouts before its chance, or at all if it has none.
+- When nothing is in flower, waiting brings the next flower in just the year that's given. If none is foretold, none blooms, and the game ends in just the year that's given.
+- The sleepers' counts are exact, have no zeros, and add up to the number asleep. The report of a throw has an outcome for each of the head's 24 or 6 seeds.
 - The map is given every flower of its year, or of the last year before it that had any. It's given the exact number of those that descend from each plant, so every plant between a flower and the first has a line to draw.
 - The meadow arrives in the first year that a flower blooms on the summit, and the summit never gets too warm.
 - A save opens on its own mountain, with a year for each move up to the first that the rules refuse.
@@ -61,14 +66,16 @@ These are only tested:
 - Which soil, shade, height and temperature a spot has. The proofs take those as they're given.
 - How seeds fly, drift and bounce, and that they go where they're aimed. That a seed stops before its time is up, and never inside a stone, is tried from beside every stone of generated mountains.
 - That a saved game comes back as the same meadow. It's saved as its moves, so a change to the rules would change it. To catch that, site/src/rules/saves has two whole games, with a checksum of their plants and seeds in every year, and one more checksum covers random play on a hundred other mountains. A change that touches none of those games would get past them.
+- Which of the five outcomes each thrown seed is given, and the order of the sleepers' counts.
 - That a careful player wins mountains 1 to 6, and a careless one loses them. A search that was run once, and isn't among the tests, found a way to win each of the 9,999.
 - That the map has room for every plant, in a window of any shape.
-- What the page shows and does, including which move it plays and saves, which year it asks the map for, and which flowers and lines it then draws. The tests read its words, and sample the canvas's pixels, in Chromium.
+- That the burst button is in view, and the hint is clear of the label under it, in nine sizes of window.
+- What the page shows and does, including which move it plays and saves, which spot the outlook is for, each sleeper's look and card, that reading leaves the aim alone, which year it asks the map for, and which flowers and lines it then draws. The tests read its words, and sample the canvas's pixels, in Chromium.
 
 The ranges of a save's mountain number, tilts and bursts are checked as it's read. If it can't be read, the page opens on a new game. Then, or if it can only be followed partway, the page warns that playing on will replace it.
 
 ## The code
 
-In site/src, rules/ knows nothing of the page, and paint/ draws what it's given. game.stet and atlas.stet hold the state of the game and the map, scene.stet puts a frame together, and the rest are the views, their words and the keys.
+In site/src, rules/ knows nothing of the page, and paint/ draws what it's given. rules/forecast.stet works out the seeds' chances, and rules/promises.stet proves them against the game itself. game.stet, atlas.stet and reading.stet hold the state of the game, the map and the seed that's being read, scene.stet puts a frame together, and the rest are the views, their words and the keys.
 
-It uses Stet's look, icons, dialog, shortcuts, gestures and zoom buttons. It leaves out the `Zoomable` frame, because the map shares its canvas and camera with the game, where a drag has to aim. It leaves out extra/data_table, because a flower's line is a list whose order is its meaning.
+It uses Stet's look, icons, dialog, shortcuts, gestures and zoom buttons. It leaves out the `Zoomable` frame, because the map shares its canvas and camera with the game, where a drag has to aim. It leaves out extra/data_table, because a flower's line is a list whose order is its meaning, and the sleepers' counts are ten short phrases at most. It leaves out tooltips and floating panels for a seed's card, which would hide the seeds beside it on a phone, and list_keys, because the arrows move over the slope in two directions.
