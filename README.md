@@ -19,14 +19,23 @@ Click a flower to choose it, drag to set its tilt and burst, choose 24 light see
 
 A seed's **chance** is the first spring left in its life when its spot meets its needs, and no flower now growing will still be standing near enough to keep it asleep. That counts flowers' deaths by age and by heat, ignores seedlings still to come, and is worked out afresh each autumn. A seed with no chance has one reason, the first that fits: poor soil, shade, too cold in every spring that it has left, too warm in every one, or no room.
 
+A sleeper whose chance is next spring also has a **verdict:**
+
+- It **will be crowded out** if another sleeper with that chance beats it. No throw can save it, since a seedling that has lost still crowds.
+- Otherwise it **will bloom** if nothing is in flower, or if its food is 9, which no new seed can beat.
+- Otherwise it **may bloom.** This autumn's seeds have yet to fall, and one with more food could land near it. The page doesn't work out where they could land, so it says this even of a sleeper that's far from every flower.
+
+The page shows these in several places:
+
 - **The slope** gives a sleeper two leaves for a chance next spring, a halo for a later one, and a faint cross for none.
 - **"Read seeds",** or the R key, widens the view to every sleeper and opens a card on the one whose chance is soonest. Until it's closed, a click, a drag or an arrow key only chooses another sleeper, and never changes the throw or the chosen head. Outside it they aim, even on top of a seed. Escape, a burst or the map closes it. When nothing is in flower, a click on the slope opens it.
-- **The notebook** counts the sleepers by the year of their chance, and the rest by reason, leaving out zeros. The counts never push the burst button out of view.
+- **A card** gives the sleeper's stored food, its chance or reason, and its verdict if it has one. Food is 1 to 4 for a light seed, and 6 to 9 for a heavy one.
+- **The notebook** counts the sleepers by the year of their chance, and the rest by reason. Beside next spring's count it counts the cards' verdicts. It leaves out zeros. The counts never push the burst button out of view.
 - **The outlook** gives the chance or reason of a seed that stopped at the middle of the ring this autumn, or says that it would be lost off dry land.
 - **The report** begins with what became of the aimed head's 24 or 6 seeds, unless the year had no throw.
-- **When nothing is in flower,** the page gives the year of the next bloom, or if there will be none, the year in which the last seed dies.
+- **When nothing is in flower,** the page gives the year of the next bloom and how many flowers will bloom in it, or if there will be none, the year in which the last seed dies.
 
-The forecast must never lie. Whatever is thrown, a sleeper sprouts next spring just when that's its chance, and never before its chance, or at all if it has none. The year that's given when nothing is in flower must come true.
+The forecast must never lie. Whatever is thrown, a sleeper sprouts next spring just when that's its chance, and never before its chance, or at all if it has none. Whatever is thrown, "will bloom" and "will be crowded out" come true. So must the year and the number of flowers that are given when nothing is in flower.
 
 ## Where the brief left room
 
