@@ -4,6 +4,7 @@ import ./meadow { Meadow, Turn, is_open_to }
 import ./plant { Plant }
 import ./seed { Conditions, Kind, Lack, Seed }
 import ./spot { Spot }
+import ./spring
 
 // The year of a seed's chance, or the reason that it has none. One that lacks land is lost.
 pub type Prospect = chance(Int) | no_chance(Lack)
@@ -96,6 +97,34 @@ fn foresee(seed: Seed, growing: [Plant], now: Meadow) -> Prospect {
   }
 
   :no_chance(reason)
+}
+
+// How a sleeper that sprouts next spring will fare. It only may bloom if it beats the other
+// sleepers, but could still lose to a seed that falls this autumn.
+pub type Verdict = will_bloom | may_bloom | will_be_crowded_out
+
+// Takes the sleepers' prospects, and returns a verdict for each whose chance is next spring.
+pub fn verdicts(now: Meadow, prospects: [Prospect]) -> List<Verdict?> {
+  require prospects.size == now.sleeping.size
+
+  will_seeds_fall = not now.flowers().is_empty()
+  List.filled_by(prospects.size, place => {
+    if prospects[place] != :chance(now.year + 1) { return none }
+    if is_outdone(place, now.sleeping, prospects) { return some(:will_be_crowded_out) }
+
+    // A new seed loses a tie, so it would need more food.
+    can_be_outfed = will_seeds_fall and now.sleeping[place].food < Kind.heavy.most_food
+    some(if can_be_outfed { :may_bloom } else { :will_bloom })
+  })
+}
+
+// Whether a sleeper that has its chance in the same spring beats this one.
+fn is_outdone(place: Int, seeds: [Seed], prospects: [Prospect]) -> Bool {
+  for rival, prospect in prospects {
+    if prospect == prospects[place] and spring.beats(rival, place, seeds) { return true }
+  }
+
+  false
 }
 
 // How many seeds have each prospect. The chances come first, by year, and then the reasons.

@@ -72,6 +72,69 @@ test "in any game, each seed sprouts as every forecast of it allowed" (
   }
 }
 
+fn verdicts_of(now: Meadow) -> List<Verdict?> { verdicts(now, of_sleepers(now)) }
+
+// How many will bloom, may bloom and will be crowded out, in a game of full light throws.
+fn verdict_counts(year: Int, number: Int) -> List<Int> {
+  found = verdicts_of(autumn_of(year, number, :light, 100))
+  Verdict.all.map(verdict => found.count(other => other == verdict))
+}
+
+expect verdict_counts(1, 1) == [0, 0, 0]
+expect verdict_counts(8, 32) == [7, 0, 1]
+expect verdict_counts(10, 190) == [4, 0, 2]
+expect verdict_counts(10, 88) == [5, 0, 8]
+expect verdict_counts(16, 270) == [0, 0, 0]
+expect verdict_counts(16, 53) == [2, 0, 0]
+
+test "while a head is ripe, the throw decides whether the best fed of the sleepers blooms" {
+  (now, place) = (autumn_of(2, 1, :light, 100), 5)
+  expect now.sleeping[place].food == 4 and verdicts_of(now)[place] == :may_bloom
+  (tilt, fate) = each((-30, spring.Fate.crowded_out), (0, spring.Fate.blooms))
+  var after = copy now
+  throw = Throw { kind: :heavy, tilt, burst: 50 }
+  turn = after.pass_year(now.highest_flower().map(head => Aim { head, throw }))
+  expect turn.fates[place] == fate
+}
+
+test "while a head is ripe, only a sleeper with the most food that there is will surely bloom" {
+  now = autumn_of(2, 3, :heavy, 100)
+  found = verdicts_of(now)
+  fed = List.filled_by(found.size, i => (now.sleeping[i].food, found[i]))
+  expect fed.filter(row => row.1 is not none)
+    == [(7, some(:may_bloom)), (6, some(:may_bloom)), (9, some(:will_bloom))]
+  expect verdicts_of(autumn_of(2, 1, :heavy, 100)) == [some(:may_bloom)]
+  expect autumn_of(2, 1, :heavy, 100).sleeping[0].food == 8
+}
+
+test "in any game, each verdict comes true, and only a new seed can stop one that may bloom" (
+  number: MountainNumber,
+  choices: Choices,
+) {
+  set_time_limit(120s)
+  var now = Meadow(number)
+  for (place, throw) in choices {
+    if not now.has_living_seed() { break }
+    (foretold, ripe) = (verdicts_of(now), now.flowers())
+    turn = now.pass_year(ripe.get(Int(place) % max(ripe.size, 1)).map(head => Aim { head, throw }))
+    for i, verdict in foretold {
+      (seed, fate) = (turn.seeds[i], turn.fates[i])
+      is_outfed = List.filled_by(turn.flights.size, n => foretold.size + n).any(new => {
+        turn.fates[new] is :blooms | :crowded_out
+          and turn.seeds[new].food > seed.food
+          and turn.seeds[new].spot.crowds(seed.spot)
+      })
+
+      expect match verdict {
+        some(:will_bloom) => fate == :blooms
+        some(:may_bloom) => fate == if is_outfed { :crowded_out } else { :blooms }
+        some(:will_be_crowded_out) => fate == :crowded_out
+        none => fate is :sleeps(_) | :dies(_)
+      }
+    }
+  }
+}
+
 test "in any game, a throw's outcomes are what the next autumn holds of that head's new seeds" (
   number: MountainNumber,
   choices: Choices,

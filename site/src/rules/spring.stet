@@ -119,7 +119,7 @@ fn is_beaten(index: Int, seeds: [Seed], lacks: [Lack?]) -> Bool {
 }
 
 // Between equals, the seed that fell first wins.
-fn beats(rival: Int, index: Int, seeds: [Seed]) -> Bool {
+pub fn beats(rival: Int, index: Int, seeds: [Seed]) -> Bool {
   (theirs, ours) = (seeds[rival].food, seeds[index].food)
   (theirs > ours or (theirs == ours and rival < index))
     and seeds[rival].spot.crowds(seeds[index].spot)
