@@ -37,6 +37,7 @@ pub live can_play = @passing is none and @now.has_living_seed()
 pub live weather = @now.weather(@now.year)
 pub live next_spring = @now.weather(@now.year + 1)
 pub live prospects = forecast.of_sleepers(@now)
+pub live verdicts = forecast.verdicts(@now, @prospects)
 pub live head_root = @head.map(id => @now.plants[id].spot().point())
 
 task open { resume() }

@@ -2,7 +2,7 @@
 // a tap can't do both jobs. While one is being read, the pointer and the arrow keys only choose.
 import ./atlas
 import ./game
-import ./rules/forecast { Prospect }
+import ./rules/forecast { Prospect, Verdict }
 import ./rules/seed { Seed }
 import ./rules/spot { Point }
 
@@ -14,8 +14,8 @@ pub live sleeper = if @can_open and @chosen is some(place) { sleeper_at(place) }
 pub live is_open = @sleeper is not none
 live places = List.filled_by(game.now.sleeping.size, place => place)
 
-fn sleeper_at(place: Int) -> (Seed, Prospect)? {
-  (try game.now.sleeping.get(place), game.prospects[place])
+fn sleeper_at(place: Int) -> (Seed, Prospect, Verdict?)? {
+  (try game.now.sleeping.get(place), game.prospects[place], game.verdicts[place])
 }
 
 task follow_the_game {

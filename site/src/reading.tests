@@ -1,7 +1,7 @@
 import test_tabs { BrowserTab, css, wait }
 import ./paint/camera { Camera, Frame }
 import ./playing {
-  burst, click_at, close_up, color_at, is_near, load, open_saved, point_at, settle,
+  burst, click_at, close_up, color_at, is_near, load, open_game, open_saved, point_at, settle,
 }
 import ./rules/meadow { Meadow }
 import ./rules/players
@@ -36,6 +36,7 @@ test "a sleeper tells its kind, height, years and chance, and leaves the aim as 
     "A heavy seed at 234 m",
     "It fell in year 1. Its last spring is in year 4.",
     "Its chance is next spring, in year 3.",
+    "Its stored food is 8. It may bloom, if no new seed beats it.",
   ]
   expect is_near(color_at(tab, camera, at.plus(Point(10.0, 0.0))), 0xa8325e)
 
@@ -169,4 +170,61 @@ test "when nothing is in flower, a click on a sleeper reads it at once" {
   place = forecast.of_sleepers(meadow).find(:chance(17)) else panic("no chance")
   click_at(tab, close_up(meadow), meadow.sleeping[place].spot.point())
   expect card(tab)[2] == "Its chance is in year 17."
+}
+
+// Opens the game of full light throws in this year, and clicks each sleeper at these heights.
+// Returns what their cards say of chance and food.
+fn read_at(tab: BrowserTab, number: Int, year: Int, heights: [Int]) -> List<Text> {
+  saved = players.uphill_until(year, number, :light, 100)
+  meadow = saved.replay().meadow
+  tab.set_reduced_motion(true)
+  load(tab, saved)
+  tab.click("Read seeds")
+  wait(1s)
+  heights.flat_map(height => {
+    meadow.sleeping.filter(seed => seed.spot.height() == height).map(seed => {
+      click_at(tab, reading_view(meadow), seed.spot.point())
+      card(tab)[2..].join(" ")
+    })
+  })
+}
+
+test "every card gives the food, and only one whose chance is next spring gives a verdict" {
+  set_time_limit(120s)
+  expect read_at(open_game(), 1, 2, [256, 287, 333]) == [
+    "Its chance is next spring, in year 3. Its stored food is 3. It will be crowded out.",
+    "Its chance is in year 4. Its stored food is 3.",
+    "It has no chance: poor soil. Its stored food is 1.",
+  ]
+}
+
+test "when nothing is in flower, a card says for certain whether its seed will bloom" {
+  set_time_limit(120s)
+  tab = open_game()
+  expect read_at(tab, 32, 8, [489])
+    == ["Its chance is next spring, in year 9. Its stored food is 1. It will bloom."]
+  expect read_at(tab, 88, 10, [613, 609]) == [
+    "Its chance is next spring, in year 11. Its stored food is 4. It will bloom.",
+    "Its chance is next spring, in year 11. Its stored food is 3. It will be crowded out.",
+  ]
+
+  pair: List<Text> = [
+    "Its chance is next spring, in year 11. Its stored food is 1. It will be crowded out.",
+    "Its chance is next spring, in year 11. Its stored food is 2. It will bloom.",
+  ]
+  expect read_at(tab, 190, 10, [591]).sorted() == pair
+  tab.reload()
+  tab.set_frame_rate(2)
+  expect read_at(tab, 190, 10, [591]).sorted() == pair
+}
+
+test "of two that are equally fed, neither has a verdict until the autumn before its chance" {
+  set_time_limit(120s)
+  tab = open_game()
+  expect read_at(tab, 270, 16, [1001, 1000])
+    == List.filled(2, "Its chance is in year 18. Its stored food is 4.")
+  expect read_at(tab, 270, 17, [1001, 1000]) == [
+    "Its chance is next spring, in year 18. Its stored food is 4. It will bloom.",
+    "Its chance is next spring, in year 18. Its stored food is 4. It will be crowded out.",
+  ]
 }

@@ -83,7 +83,7 @@ fn draw_autumn(brush: Brush, seconds: F64) {
 // Only the mark of what's being read or aimed at goes over the labels.
 fn draw_marker(brush: Brush, camera: Camera) {
   brush.look_through(camera)
-  if reading.sleeper is some((seed, _)) {
+  if reading.sleeper is some((seed, _, _)) {
     looks.draw_chosen(brush, seed.spot.point(), looks.size_at(camera.scale))
   } else if game.head_root is some(root) {
     aiming.draw_middle(brush, root, game.throw, game.weather.wind)

@@ -25,7 +25,7 @@ pub view SleeperCounts() {
 
 // This takes the focus, which brings it into view in a notebook that has been scrolled.
 pub view SeedCard() {
-  (seed, prospect) = reading.sleeper else return
+  (seed, prospect, verdict) = reading.sleeper else return
 
   <div
     class="seed-card"
@@ -44,6 +44,10 @@ pub view SeedCard() {
     />
     <p>"It fell in year {seed.fell}. Its last spring is in year {seed.last_spring()}."</p>
     <p><b>{words.chance(prospect, game.now.year)}</b></p>
+    <p>
+      "Its stored food is {seed.food}."
+      if verdict is some(known) { <b>" {words.verdict(known)}"</b> }
+    </p>
     <small>"For another, tap it or use the arrow keys."</small>
   </div>
 }

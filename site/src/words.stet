@@ -1,6 +1,6 @@
 // The sentences and figures that the page shows.
 import ./rules/flight { Tilt }
-import ./rules/forecast { Outcome, Prospect, Wait }
+import ./rules/forecast { Outcome, Prospect, Verdict, Wait }
 import ./rules/lineage { Family }
 import ./rules/meadow { Meadow }
 import ./rules/plant { Plant }
@@ -80,6 +80,12 @@ pub fn chance(prospect: Prospect, this_year: Int) -> Text {
     :chance(year) => "Its chance is in year {year}."
     :no_chance(lack) => "It has no chance: {reason(lack)}."
   }
+}
+
+pub table verdict(foretold: Verdict) -> Str {
+  :will_bloom => "It will bloom."
+  :may_bloom => "It may bloom, if no new seed beats it."
+  :will_be_crowded_out => "It will be crowded out."
 }
 
 pub fn waiting(wait: Wait) -> Text {
