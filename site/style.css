@@ -125,6 +125,7 @@
 .counts dt { width: 100%; font-size: 0.78rem; }
 .counts dd { padding: 1px 8px; border-radius: 99px; background: #e9e2cf; }
 .counts .hopeful dd { background: #e0ebcd; }
+.counts .hopeful .verdicts { padding-inline: 0 4px; background: none; }
 
 .report { font: 1rem/1.4 var(--font-heading); }
 .report .throw { display: block; margin-bottom: 4px; font-weight: 600; }

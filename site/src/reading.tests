@@ -228,3 +228,20 @@ test "of two that are equally fed, neither has a verdict until the autumn before
     "Its chance is next spring, in year 18. Its stored food is 4. It will be crowded out.",
   ]
 }
+
+test "the notebook's verdicts are those on the cards" {
+  set_time_limit(120s)
+  tab = open_saved(players.uphill_until(2, 224, :heavy, 100))
+  tab.click("Read seeds")
+  var said = List<Text>()
+  expect tab.texts(css(".census dd"))[1] == "6"
+  for _ in 0..6 {
+    said.push(card(tab)[3])
+    tab.click("Next seed")
+  }
+
+  phrases = ["will bloom", "may bloom", "will be crowded out"]
+  expect phrases.map(phrase => said.count(line => line.contains(phrase))) == [1, 1, 2]
+  expect tab.texts(css(".hopeful dd"))[..2]
+    == ["4 in year 3", "(1 will bloom, 1 may bloom, 2 will be crowded out)"]
+}

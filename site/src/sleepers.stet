@@ -16,7 +16,14 @@ pub view SleeperCounts() {
         if group.is_empty() { continue }
         <div class.hopeful={has_chance}>
           <dt>{title}</dt>
-          for i, (prospect, count) in group key i { <dd>{words.counted(prospect, count)}</dd> }
+          for i, (prospect, count) in group key i {
+            <dd>{words.counted(prospect, count)}</dd>
+            if prospect == :chance(game.now.year + 1) {
+              <dd class="verdicts">
+                {words.counted_verdicts(forecast.tally_verdicts(game.verdicts))}
+              </dd>
+            }
+          }
         </div>
       }
     </dl>

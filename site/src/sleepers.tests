@@ -16,7 +16,8 @@ test "the notebook counts the sleepers by the year of their chance, and the rest
   burst(tab)
   expect tab.texts(css(".census dd"))[1] == "20"
   expect tab.texts(css(".counts :is(dt, dd)")) == [
-    "Asleep with a chance", "7 in year 3", "6 in year 4", "1 in year 5",
+    "Asleep with a chance", "7 in year 3", "(6 may bloom, 1 will be crowded out)",
+    "6 in year 4", "1 in year 5",
     "Asleep with none", "3 poor soil", "3 shade",
   ]
 
@@ -29,6 +30,22 @@ test "the notebook counts the sleepers by the year of their chance, and the rest
   expect tab.texts(css(".census dd"))[1] == "237"
   expect tab.texts(css(".counts :is(dt, dd)"))
     == ["Asleep with none", "63 poor soil", "8 shade", "160 too warm", "6 no room"]
+}
+
+test "beside next spring's count is how many will bloom and be crowded out, without zeros" {
+  set_time_limit(120s)
+  (tab, hopeful) = (open_game(), css(".hopeful dd"))
+  load(tab, players.uphill_until(8, 32, :light, 100))
+  expect tab.texts(hopeful)
+    == ["8 in year 9", "(7 will bloom, 1 will be crowded out)", "11 in year 10"]
+  load(tab, players.uphill_until(10, 88, :light, 100))
+  expect tab.texts(hopeful)[..2] == ["13 in year 11", "(5 will bloom, 8 will be crowded out)"]
+  load(tab, players.uphill_until(16, 53, :light, 100))
+  expect tab.texts(hopeful) == ["2 in year 17", "(2 will bloom)"]
+  load(tab, players.uphill_until(10, 190, :light, 100))
+  expect tab.texts(hopeful)[..2] == ["6 in year 11", "(4 will bloom, 2 will be crowded out)"]
+  tab.reload()
+  expect tab.texts(hopeful)[..2] == ["6 in year 11", "(4 will bloom, 2 will be crowded out)"]
 }
 
 test "each sleeper has the look of its prospect, and keeps it while the next seeds fly" {

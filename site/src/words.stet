@@ -103,6 +103,17 @@ pub fn counted(prospect: Prospect, count: Int) -> Text {
   }
 }
 
+// Goes beside the count of those whose chance is next spring.
+pub fn counted_verdicts(rows: [(Verdict, Int)]) -> Text {
+  "({rows.map(((foretold, count)) => "{count} {fate_ahead(foretold)}").join(", ")})"
+}
+
+table fate_ahead(foretold: Verdict) -> Str {
+  :will_bloom => "will bloom"
+  :may_bloom => "may bloom"
+  :will_be_crowded_out => "will be crowded out"
+}
+
 // Tells what became of the aimed head's seeds.
 pub fn throw_report(outcomes: [Outcome]) -> Text {
   parts = Outcome.all.filter_map(outcome => {

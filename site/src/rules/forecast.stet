@@ -127,6 +127,13 @@ fn is_outdone(place: Int, seeds: [Seed], prospects: [Prospect]) -> Bool {
   false
 }
 
+// How many seeds have each verdict, leaving out zeros.
+pub fn tally_verdicts(foretold: [Verdict?]) -> List<(Verdict, Int)> {
+  Verdict.all
+    .map(verdict => (verdict, foretold.count(other => other == verdict)))
+    .filter(row => row.1 > 0)
+}
+
 // How many seeds have each prospect. The chances come first, by year, and then the reasons.
 pub fn tally(prospects: [Prospect]) -> List<(Prospect, Int)> {
   claim result.sum(row => row.1) == prospects.size
