@@ -104,9 +104,24 @@ test "a meadow that will wake says when, and does" {
   expect tab.texts(css(".counts .hopeful dd")) == ["2 in year 17"]
   for _ in 0..2 {
     expect tab.texts(css(".waiting"))
-      == ["Nothing is in flower. A flower will next bloom in year 17."]
+      == ["Nothing is in flower. Next, 2 flowers will bloom in year 17."]
     for step in ["Wait for spring", "Skip ahead"] { tab.click(step) }
   }
 
   expect tab.texts(css(".census dd"))[0] == "2" and tab.count(css(".waiting")) == 0
+}
+
+test "a meadow that will wake says how many flowers will bloom, and just that many do" {
+  set_time_limit(120s)
+  tab = open_game()
+  for (number, year, waits, flowers) in [(32, 8, 1, 7), (88, 10, 1, 5), (270, 16, 2, 3)] {
+    load(tab, players.uphill_until(year, number, :light, 100))
+    for _ in 0..waits {
+      expect tab.texts(css(".waiting"))
+        == ["Nothing is in flower. Next, {flowers} flowers will bloom in year {year + waits}."]
+      for step in ["Wait for spring", "Skip ahead"] { tab.click(step) }
+    }
+
+    expect tab.texts(css(".census dd"))[0] == "{flowers}"
+  }
 }

@@ -83,14 +83,14 @@ pub fn chance(prospect: Prospect, this_year: Int) -> Text {
 }
 
 pub table verdict(foretold: Verdict) -> Str {
-  :will_bloom => "It will bloom."
-  :may_bloom => "It may bloom, if no new seed beats it."
+  :will_bloom          => "It will bloom."
+  :may_bloom           => "It may bloom, if no new seed beats it."
   :will_be_crowded_out => "It will be crowded out."
 }
 
 pub fn waiting(wait: Wait) -> Text {
   match wait {
-    :next_bloom(year) => "Nothing is in flower. A flower will next bloom in year {year}."
+    :next_bloom(year, flowers) => "Nothing is in flower. Next, {flowers.with_noun("flower", "flowers")} will bloom in year {year}."
     :last_seed_dies(year) =>
       "Nothing is in flower, and no flower will bloom again. The last seed dies in year {year}."
   }
@@ -109,8 +109,8 @@ pub fn counted_verdicts(rows: [(Verdict, Int)]) -> Text {
 }
 
 table fate_ahead(foretold: Verdict) -> Str {
-  :will_bloom => "will bloom"
-  :may_bloom => "may bloom"
+  :will_bloom          => "will bloom"
+  :may_bloom           => "may bloom"
   :will_be_crowded_out => "will be crowded out"
 }
 

@@ -8,6 +8,8 @@ expect wind(Point(3.0, 4.0)) == "5 m/s up and right"
 expect wind(Point(-2.0, 0.1)) == "2 m/s to the left"
 expect wind(Point(-3.0, -4.0)) == "5 m/s down and left"
 
+expect waiting(:next_bloom(9, 1)) == "Nothing is in flower. Next, 1 flower will bloom in year 9."
+
 expect report([:blooms]) == "Of 1 seed last spring: 1 bloomed."
 
 test "the report counts each fate, and names the commonest lack among the sleeping and the dead" {

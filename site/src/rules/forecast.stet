@@ -187,7 +187,7 @@ pub fn outcomes(now: Meadow, turn: Turn, head: Int) -> List<Outcome> {
 }
 
 // What waiting will bring, and in which year.
-pub type Wait = next_bloom(Int) | last_seed_dies(Int)
+pub type Wait = next_bloom(year: Int, flowers: Int) | last_seed_dies(Int)
 
 // None of the sleepers can sprout in any spring of its life, up to this one.
 pub spec fn all_sleep_through(last: Int, now: Meadow) -> Bool {
@@ -203,7 +203,7 @@ pub spec fn all_sleep_through(last: Int, now: Meadow) -> Bool {
 // This is for a meadow that has nothing in flower. It's none once the last seed has died.
 pub fn of_waiting(now: Meadow) -> Wait? {
   claim (result is none) == now.sleeping.is_empty()
-  claim if result is some(:next_bloom(year)) {
+  claim if result is some(:next_bloom(year, _)) {
     year > now.year and all_sleep_through(year - 1, now) and any seed in now.sleeping {
       year <= seed.last_spring()
         and is_open_to(seed.kind, seed.spot, year, now.plants, now.mountain)
@@ -216,9 +216,20 @@ pub fn of_waiting(now: Meadow) -> Wait? {
       and now.sleeping.any(seed => seed.last_spring() == year)
   }
 
-  if of_sleepers(now).filter_map(prospect => prospect.year()).min() is some(year) {
-    return :next_bloom(year)
+  prospects = of_sleepers(now)
+  if prospects.filter_map(prospect => prospect.year()).min() is some(year) {
+    return :next_bloom(year, count_winners(year, now.sleeping, prospects))
   }
 
   :last_seed_dies(try now.sleeping.map(seed => seed.last_spring()).max())
+}
+
+// How many of the sleepers that have their chance in this year beat all the others near them.
+fn count_winners(year: Int, seeds: [Seed], prospects: [Prospect]) -> Int {
+  var winners = 0
+  for place, prospect in prospects {
+    if prospect == :chance(year) and not is_outdone(place, seeds, prospects) { winners += 1 }
+  }
+
+  winners
 }

@@ -160,9 +160,11 @@ test "in any game, a throw's outcomes are what the next autumn holds of that hea
 
 expect of_waiting(autumn_of(14, 9999, :light, 40)) == :last_seed_dies(18)
 expect of_waiting(autumn_of(18, 9999, :light, 40)) is none
-expect of_waiting(autumn_of(15, 53, :light, 100)) == :next_bloom(17)
+expect of_waiting(autumn_of(15, 53, :light, 100)) == :next_bloom(17, 2)
+expect of_waiting(autumn_of(8, 32, :light, 100)) == :next_bloom(9, 7)
+expect of_waiting(autumn_of(16, 270, :light, 100)) == :next_bloom(18, 3)
 
-test "whenever nothing is in flower, the year that's given comes true" {
+test "whenever nothing is in flower, the year and the number that are given come true" {
   set_time_limit(120s)
   var blooms = 0, deaths = 0
   for number in 1..=100 {
@@ -172,7 +174,7 @@ test "whenever nothing is in flower, the year that's given comes true" {
       if now.flowers().is_empty() { promises.push(of_waiting(now) else panic("no promise")) }
       _ = now.pass_year(now.highest_flower().map(head => Aim { head, throw }))
       if not now.flowers().is_empty() {
-        expect promises.all(promise => promise == :next_bloom(now.year))
+        expect promises.all(promise => promise == :next_bloom(now.year, now.flowers().size))
         blooms += promises.size
         promises.clear()
       }

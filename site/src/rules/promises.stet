@@ -64,7 +64,7 @@ pub fn waiting_ends_as_foreseen(now: Meadow) -> Bool {
 
   wait = forecast.of_waiting(now) else return false
   year = match wait {
-    :next_bloom(when) | :last_seed_dies(when) => when
+    :next_bloom(when, _) | :last_seed_dies(when) => when
   }
 
   var later = copy now
@@ -75,7 +75,7 @@ pub fn waiting_ends_as_foreseen(now: Meadow) -> Bool {
   }
 
   later.year + 1 == year and match wait {
-    :next_bloom(_) => blooms_next_spring(later, year)
+    :next_bloom(_, _) => blooms_next_spring(later, year)
     :last_seed_dies(_) => dies_out_next_spring(later)
   }
 }
