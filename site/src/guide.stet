@@ -6,6 +6,7 @@ import ./keys
 import ./paint/brush { Brush }
 import ./paint/camera { Camera, Frame }
 import ./paint/looks { Look }
+import ./rules/seed { Kind }
 import ./rules/spot { Point }
 
 table Swatch | color: Literal | title: Str   | note: Str {
@@ -22,6 +23,8 @@ table meaning(look: Look) -> (Str, Str) {
   :halo   => ("A halo", "A later chance")
   :cross  => ("A faint cross", "No chance")
 }
+
+fn food_range(kind: Kind) -> Text { "{kind.least_food} to {kind.most_food}" }
 
 fn paint_look(canvas: HTMLCanvasElement, look: Look) {
   brush = Brush { pen: canvas.get_context("2d") else return }
@@ -81,7 +84,9 @@ pub view Guide(on.close) {
     </p>
     <p>
       <b>"Crowded seedlings compete."</b>
-      " The one with the most stored food wins, and a heavy seed always has more than a light one."
+      " The one with the most stored food wins. A light seed has {food_range(:light)}, and a heavy "
+      "one {food_range(:heavy)}. A sleeper that only “may bloom” beats the other sleepers, but "
+      "could lose to a seed that falls this autumn."
     </p>
     <details>
       <summary>"Keys"</summary>

@@ -107,3 +107,10 @@ test "the guide shows the three looks, and says what can spoil a chance" {
     "A new flower may put off a chance or take it away, and a seedling may still be crowded out.",
   )
 }
+
+test "the guide gives each kind's food" {
+  set_time_limit(120s)
+  tab = open_game()
+  tab.click("How to play")
+  expect tab.has_text(css(".guide"), "A light seed has 1 to 4, and a heavy one 6 to 9.")
+}
