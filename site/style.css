@@ -165,3 +165,8 @@
   .notebook :is(header, .alert) { order: -2; }
   .notebook section, .go, .kinds { order: -1; }
 }
+
+/* On a phone that's on its side, the slope is so low that "too cold" reaches the top left corner. */
+@media (min-width: 540px) and (max-width: 720px) and (max-height: 600px) {
+  .wind { inset: auto 12px 24px auto; }
+}

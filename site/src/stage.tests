@@ -1,7 +1,7 @@
-import test_tabs { css, wait }
+import test_tabs { BrowserTab, css, wait }
 import ./paint/camera { Frame }
 import ./paint/zones
-import ./playing { close_up, color_at, is_near, open_game, open_saved, whole_map }
+import ./playing { close_up, color_at, is_near, load, open_game, open_saved, whole_map }
 import ./rules/journal { Journal }
 import ./rules/meadow { Meadow }
 import ./rules/mountain { Ground, Mountain }
@@ -115,6 +115,41 @@ test "the hint is clear of the label below the heat line" {
     // Next spring's heat line is at 13 meters, and its label is 20 pixels tall.
     label = zones.label_at(camera, 13.0, 13.0)
     expect label.y + 10.0 <= tab.bounding_box(css(".hint")).y
+  }
+}
+
+// Whether the wind's badge covers any of "too warm" or "too cold", each 180 by 20 pixels at most.
+fn is_a_label_under_the_badge(tab: BrowserTab, meadow: Meadow) -> Bool {
+  (canvas, badge) = (tab.bounding_box(css("canvas")), tab.bounding_box(css(".wind")))
+  spring = meadow.weather(meadow.year + 1)
+  camera = Frame { width: canvas.width, height: canvas.height }.close_up(meadow.extent(), spring)
+  [(spring.heat_line(), 13.0), (spring.frost_line(), -13.0)].any(((height, drop)) => {
+    label = zones.label_at(camera, F64(height), drop)
+    badge.x - 90.0 < label.x < badge.x + badge.width + 90.0
+      and badge.y - 10.0 < label.y < badge.y + badge.height + 10.0
+  })
+}
+
+test "the wind's badge is clear of the labels, the hint and the map's button in any window" {
+  set_time_limit(180s)
+  tab = open_game()
+  for (width, height) in windows {
+    tab.resize(width, height)
+    expect not is_a_label_under_the_badge(tab, Meadow(1))
+    (badge, button) = (tab.bounding_box(css(".wind")), tab.bounding_box("Map"))
+    expect badge.y + badge.height <= tab.bounding_box(css(".hint")).y
+    expect badge.x + badge.width <= button.x or badge.y >= button.y + button.height
+  }
+}
+
+test "on a phone that's on its side, the badge stays clear of the labels all the way up" {
+  set_time_limit(180s)
+  (tab, moves) = (open_game(), Player.careful.record(1).moves)
+  tab.resize(667, 375)
+  for played in 1..moves.size by 3 {
+    saved = Journal { moves: moves[..played] }
+    load(tab, saved)
+    expect not is_a_label_under_the_badge(tab, saved.replay().meadow)
   }
 }
 
