@@ -166,7 +166,12 @@
   .notebook section, .go, .kinds { order: -1; }
 }
 
-/* On a phone that's on its side, the slope is so low that "too cold" reaches the top left corner. */
+/* A phone that's on its side */
 @media (min-width: 540px) and (max-width: 720px) and (max-height: 600px) {
+  /* The slope is so low that "too cold" reaches the top left corner. */
   .wind { inset: auto 12px 24px auto; }
+
+  /* A card scrolls into view, and a taller one would push the burst button out. */
+  .notebook .seed-card p { display: inline-block; margin-right: 0.3em; }
+  .seed-card small { display: block; }
 }

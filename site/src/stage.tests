@@ -101,6 +101,22 @@ test "the burst button is in view in a window of any size" {
   }
 }
 
+test "the burst button and the whole of the longest card are in view together" {
+  set_time_limit(180s)
+  tab = open_saved(players.uphill_until(2, 1, :light, 100))
+  for (width, height) in windows {
+    tab.resize(width, height)
+    tab.click("Read seeds")
+    expect tab.has_text(css(".seed-card"), "It may bloom")
+    for box in [tab.bounding_box("Burst the seed head"), tab.bounding_box(css(".seed-card"))] {
+      expect box.y > tab.bounding_box(css(".notebook")).y
+        and (box.y + box.height).round() <= F64(height)
+    }
+
+    tab.click("Stop reading")
+  }
+}
+
 test "the hint is clear of the label below the heat line" {
   set_time_limit(180s)
   tab = open_game()
