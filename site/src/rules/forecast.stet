@@ -106,6 +106,16 @@ pub type Verdict = will_bloom | may_bloom | will_be_crowded_out
 // Takes the sleepers' prospects, and returns a verdict for each whose chance is next spring.
 pub fn verdicts(now: Meadow, prospects: [Prospect]) -> List<Verdict?> {
   require prospects.size == now.sleeping.size
+  claim result.size == prospects.size
+  claim every i, seed in now.sleeping {
+    is_safe = seed.food >= 9 or every plant in now.plants { not plant.blooms_in(now.year) }
+    (result[i] is none) == (prospects[i] != :chance(now.year + 1)) and match result[i] {
+      some(:will_bloom) => not has_a_rival(i, now.sleeping, prospects) and is_safe
+      some(:may_bloom) => not has_a_rival(i, now.sleeping, prospects) and not is_safe
+      some(:will_be_crowded_out) => has_a_rival(i, now.sleeping, prospects)
+      none => true
+    }
+  }
 
   will_seeds_fall = not now.flowers().is_empty()
   List.filled_by(prospects.size, place => {
@@ -118,8 +128,20 @@ pub fn verdicts(now: Meadow, prospects: [Prospect]) -> List<Verdict?> {
   })
 }
 
-// Whether a sleeper that has its chance in the same spring beats this one.
+// Another sleeper has its chance in the same spring, is near enough to crowd it, and outranks it.
+spec fn has_a_rival(place: Int, seeds: [Seed], prospects: [Prospect]) -> Bool {
+  any rival in 0..seeds.size {
+    rival != place
+      and prospects[rival] == prospects[place]
+      and seeds[rival].spot.crowds(seeds[place].spot)
+      and spring.outranks(seeds, rival, place)
+  }
+}
+
 fn is_outdone(place: Int, seeds: [Seed], prospects: [Prospect]) -> Bool {
+  require prospects.size == seeds.size and 0 <= place < seeds.size
+  claim result == has_a_rival(place, seeds, prospects)
+
   for rival, prospect in prospects {
     if prospect == prospects[place] and spring.beats(rival, place, seeds) { return true }
   }
@@ -129,6 +151,10 @@ fn is_outdone(place: Int, seeds: [Seed], prospects: [Prospect]) -> Bool {
 
 // How many seeds have each verdict, leaving out zeros.
 pub fn tally_verdicts(foretold: [Verdict?]) -> List<(Verdict, Int)> {
+  claim result.sum(row => row.1) == foretold.count(verdict => verdict is not none)
+  claim every row in result { 0 < row.1 == foretold.count(other => other == row.0) }
+  claim every verdict in foretold { verdict is none or result.any(row => row.0 == verdict) }
+
   Verdict.all
     .map(verdict => (verdict, foretold.count(other => other == verdict)))
     .filter(row => row.1 > 0)

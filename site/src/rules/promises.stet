@@ -20,6 +20,42 @@ pub fn next_spring_is_as_foreseen(now: Meadow, place: Int, aim: Aim?) -> Bool {
     and has_sprouted(turn.fates[place]) == (prospect == :chance(now.year + 1))
 }
 
+// Whatever is thrown, a verdict comes true. One that may bloom does, unless a new seed beats it.
+pub fn verdict_comes_true(now: Meadow, place: Int, aim: Aim?) -> Bool {
+  require 0 <= place < now.sleeping.size
+  claim result
+
+  prospects = forecast.of_sleepers(now)
+  verdict = forecast.verdicts(now, prospects)[place]
+  var after = copy now
+  turn = after.pass_year(aim) catch _ { return true }
+  (seed, fate) = (now.sleeping[place], turn.fates[place])
+  prove every i in 0..now.sleeping.size {
+    turn.seeds[i] == now.sleeping[i]
+      and has_sprouted(turn.fates[i]) == (prospects[i] == :chance(now.year + 1))
+  }
+
+  prove every i in now.sleeping.size..turn.seeds.size {
+    turn.seeds[i] == turn.flights[i - now.sleeping.size].seed and turn.seeds[i].food <= 9
+  }
+
+  prove if fate == :crowded_out and verdict != :will_be_crowded_out {
+    any i in now.sleeping.size..turn.seeds.size {
+      turn.seeds[i].food > seed.food and turn.seeds[i].spot.crowds(seed.spot)
+    }
+  }
+
+  match verdict {
+    some(:will_bloom) => fate == :blooms
+    some(:will_be_crowded_out) => fate == :crowded_out
+    some(:may_bloom) => fate == :blooms
+      or (fate == :crowded_out and turn.flights.any(flight => {
+        flight.seed.food > seed.food and flight.seed.spot.crowds(seed.spot)
+      }))
+    none => not has_sprouted(fate)
+  }
+}
+
 // Whatever is thrown in the years to come, it never sprouts before its chance, or if it has none.
 pub fn nothing_sprouts_early(now: Meadow, place: Int, moves: [Aim?]) -> Bool {
   require 0 <= place < now.sleeping.size

@@ -7,6 +7,7 @@ test "the promises hold of every sleeper of a game that's sown into the snow" {
   now = players.uphill_until(2, 1, :light, 100).replay().meadow
   place = each(0..20)
   expect next_spring_is_as_foreseen(now, place, moves[1])
+  expect verdict_comes_true(now, place, moves[1])
   expect nothing_sprouts_early(now, place, moves[1..])
 }
 
