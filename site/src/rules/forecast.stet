@@ -226,6 +226,43 @@ pub spec fn all_sleep_through(last: Int, now: Meadow) -> Bool {
   }
 }
 
+pub spec fn could_sprout_in(year: Int, seed: Seed, now: Meadow) -> Bool {
+  year <= seed.last_spring() and is_open_to(seed.kind, seed.spot, year, now.plants, now.mountain)
+}
+
+// The seeds whose chance is in this year.
+pub spec fn due_in(year: Int, seeds: [Seed], prospects: [Prospect]) -> [Seed] {
+  claim every i, seed in seeds {
+    if prospects.get(i) == :chance(year) { result.has(seed) }
+  }
+
+  claim every seed in result {
+    any i in 0..seeds.size { seeds[i] == seed and prospects.get(i) == :chance(year) }
+  }
+
+  range_list(0, seeds.size)
+    .filter(i => prospects.get(i) == :chance(year))
+    .filter_map(i => seeds.get(i))
+}
+
+// This seed is due to sprout, and outranks every other that's due and is near it.
+pub spec fn wins(place: Int, seeds: [Seed], due: [Seed]) -> Bool {
+  0 <= place < seeds.size and due.has(seeds[place]) and every rival in 0..seeds.size {
+    if rival != place and due.has(seeds[rival]) {
+      not (seeds[rival].spot.is_within_13_m(seeds[place].spot)
+        and spring.outranks(seeds, rival, place))
+    }
+  }
+}
+
+// How many of the seeds before `end` win.
+pub spec fn winners(end: Int, seeds: [Seed], due: [Seed]) -> Int {
+  decreases max(end, 0)
+
+  if end <= 0 { return 0 }
+  winners(end - 1, seeds, due) + Int(wins(end - 1, seeds, due))
+}
+
 // This is for a meadow that has nothing in flower. It's none once the last seed has died.
 pub fn of_waiting(now: Meadow) -> Wait? {
   claim (result is none) == now.sleeping.is_empty()
@@ -236,6 +273,12 @@ pub fn of_waiting(now: Meadow) -> Wait? {
     }
   }
 
+  claim if result is some(:next_bloom(year, flowers)) {
+    due = due_in(year, now.sleeping, of_sleepers(now))
+    flowers == winners(now.sleeping.size, now.sleeping, due)
+      and every seed in now.sleeping { due.has(seed) == could_sprout_in(year, seed, now) }
+  }
+
   claim if result is some(:last_seed_dies(year)) {
     all_sleep_through(year, now)
       and now.sleeping.all(seed => seed.last_spring() <= year)
@@ -244,6 +287,10 @@ pub fn of_waiting(now: Meadow) -> Wait? {
 
   prospects = of_sleepers(now)
   if prospects.filter_map(prospect => prospect.year()).min() is some(year) {
+    prove every i, seed in now.sleeping {
+      (prospects[i] == :chance(year)) == could_sprout_in(year, seed, now)
+    }
+
     return :next_bloom(year, count_winners(year, now.sleeping, prospects))
   }
 
@@ -252,10 +299,20 @@ pub fn of_waiting(now: Meadow) -> Wait? {
 
 // How many of the sleepers that have their chance in this year beat all the others near them.
 fn count_winners(year: Int, seeds: [Seed], prospects: [Prospect]) -> Int {
-  var winners = 0
+  spec due = due_in(year, seeds, prospects)
+  proved require prospects.size == seeds.size
+    and every i, seed in seeds { due.has(seed) == (prospects[i] == :chance(year)) }
+
+  claim result == winners(seeds.size, seeds, due)
+
+  var count = 0
   for place, prospect in prospects {
-    if prospect == :chance(year) and not is_outdone(place, seeds, prospects) { winners += 1 }
+    invariant count == winners(place, seeds, due)
+
+    prove wins(place, seeds, due)
+      == (prospect == :chance(year) and not has_a_rival(place, seeds, prospects))
+    if prospect == :chance(year) and not is_outdone(place, seeds, prospects) { count += 1 }
   }
 
-  winners
+  count
 }

@@ -97,6 +97,8 @@ pub fn Meadow.flowers_in(self, year: Int) -> List<Int> {
     result.count(other => other == id) == Int(@plants[id].blooms_in(year))
   }
 
+  claim result.size == @plants.count(plant => plant.blooms_in(year))
+
   var ids = List<Int>()
   for id, plant in @plants {
     if plant.blooms_in(year) { ids.push(id) }
@@ -281,7 +283,7 @@ spec fn winners_among(seeds: [Seed], fates: [Fate]) -> [Seed?] {
   range_list(0, seeds.size).filter(i => fates.get(i) == :blooms).map(i => seeds.get(i))
 }
 
-spec fn sleepers_among(seeds: [Seed], fates: [Fate]) -> [Seed] {
+pub spec fn sleepers_among(seeds: [Seed], fates: [Fate]) -> [Seed] {
   range_list(0, seeds.size)
     .filter(i => fates.get(i) is some(:sleeps(_)))
     .filter_map(i => seeds.get(i))

@@ -1,10 +1,12 @@
 // The forecast never lies. Each function here reads a forecast, plays the real game on, and returns
 // whether it came true. The page calls none of them: they're here to be proved.
 import ./autumn { Aim }
-import ./forecast
+import ./forecast { Prospect }
 import ./meadow { Meadow }
 import ./seed { Seed }
 import ./spring { Fate }
+
+part proofs/promises
 
 fn has_sprouted(fate: Fate) -> Bool { fate is :blooms | :crowded_out }
 
@@ -103,20 +105,47 @@ pub fn waiting_ends_as_foreseen(now: Meadow) -> Bool {
     :next_bloom(when, _) | :last_seed_dies(when) => when
   }
 
+  due = if wait is :next_bloom(_, _) {
+    list_due(year, now.sleeping, forecast.of_sleepers(now))
+  } else {
+    []
+  }
+
   var later = copy now
   while later.year < year - 1 {
     invariant now.year <= later.year < year and is_only_older(later, now)
+    invariant all_winners(later.sleeping, due) == all_winners(now.sleeping, due)
 
-    if not sleep_a_year(edit later, now) { return false }
+    if not sleep_a_year(edit later, now, due) { return false }
   }
 
   later.year + 1 == year and match wait {
-    :next_bloom(_, _) => blooms_next_spring(later, year)
+    :next_bloom(_, flowers) => blooms_next_spring(later, year, flowers, due)
     :last_seed_dies(_) => dies_out_next_spring(later)
   }
 }
 
-fn blooms_next_spring(now: Meadow, year: Int) -> Bool {
+fn list_due(year: Int, seeds: [Seed], prospects: [Prospect]) -> List<Seed> {
+  claim result == forecast.due_in(year, seeds, prospects)
+
+  var due = List<Seed>()
+  for place, seed in seeds {
+    invariant due == range_list(0, place)
+      .filter(i => prospects.get(i) == :chance(year))
+      .filter_map(i => seeds.get(i))
+
+    if prospects.get(place) == :chance(year) { due.push(seed) }
+  }
+
+  due
+}
+
+fn blooms_next_spring(now: Meadow, year: Int, flowers: Int, due: [Seed]) -> Bool {
+  proved require flowers == all_winners(now.sleeping, due)
+  proved require every seed in now.sleeping {
+    due.has(seed) == forecast.could_sprout_in(year, seed, now)
+  }
+
   proved require now.plants.all(plant => plant.last_year < now.year) and year == now.year + 1
   proved require any seed in now.sleeping {
     meadow.is_open_to(seed.kind, seed.spot, year, now.plants, now.mountain)
@@ -130,7 +159,17 @@ fn blooms_next_spring(now: Meadow, year: Int) -> Bool {
   proof one_seedling_always_wins(turn.seeds, turn.fates)
   prove turn.fates.count(fate => fate == :blooms) > 0
   prove after.plants[now.plants.size].blooms_in(after.year)
-  not after.flowers().is_empty()
+  prove turn.seeds == now.sleeping
+  prove every i, seed in now.sleeping { has_sprouted(turn.fates[i]) == due.has(seed) }
+  proof just_the_winners_bloom(now.sleeping, turn.fates, now.sleeping.size, due)
+  prove after.plants.size == now.plants.size + flowers
+  spec (older, newer) = (after.plants[..now.plants.size], after.plants[now.plants.size..])
+  prove older.count(plant => plant.blooms_in(year)) == 0
+  prove every plant in newer { plant.blooms_in(year) }
+  prove newer.count(plant => plant.blooms_in(year)) == flowers
+  prove after.plants == older + newer
+  prove after.plants.count(plant => plant.blooms_in(year)) == flowers
+  not after.flowers().is_empty() and after.flowers().size == flowers
 }
 
 fn dies_out_next_spring(now: Meadow) -> Bool {
@@ -160,7 +199,7 @@ spec fn is_only_older(later: Meadow, now: Meadow) -> Bool {
 }
 
 // Waits for a spring, and returns whether the game goes on with still nothing in flower.
-fn sleep_a_year(edit later: Meadow, now: Meadow) -> Bool {
+fn sleep_a_year(edit later: Meadow, now: Meadow, due: [Seed]) -> Bool {
   proved require is_only_older(later, now) and now.year <= later.year
   proved require every seed in now.sleeping {
     if later.year < seed.last_spring() {
@@ -169,7 +208,14 @@ fn sleep_a_year(edit later: Meadow, now: Meadow) -> Bool {
   }
 
   proved require any seed in now.sleeping { seed.last_spring() > later.year + 1 }
+  proved require every seed in now.sleeping {
+    if due.has(seed) { seed.last_spring() > later.year + 1 }
+  }
+
   claim result and later.year == old later.year + 1 and is_only_older(later, now)
+
+  // The seeds that die meanwhile would have had no part in the contest of those that are due.
+  claim all_winners(later.sleeping, due) == all_winners(old later.sleeping, due)
 
   turn = later.pass_year(none) catch _ { return false }
   prove turn.seeds == old later.sleeping
@@ -183,6 +229,7 @@ fn sleep_a_year(edit later: Meadow, now: Meadow) -> Bool {
     if turn.fates[i] is :sleeps(_) { later.sleeping.has(seed) }
   }
 
+  proof the_dead_change_no_winner(turn.seeds, turn.fates, turn.seeds.size, due)
   later.flowers().is_empty() and later.has_living_seed()
 }
 

@@ -12,8 +12,12 @@ pub data Spot { x: Int, y: Int }
 // How many meters this is above the foot of the mountain.
 pub fn Spot.height(self) -> Int { @y - @x * @x / bulge }
 
+pub spec fn Spot.is_within_13_m(self, other: Spot) -> Bool {
+  (@x - other.x) * (@x - other.x) + (@y - other.y) * (@y - other.y) < 13 * 13
+}
+
 pub fn Spot.crowds(self, other: Spot) -> Bool {
-  claim result == ((@x - other.x) * (@x - other.x) + (@y - other.y) * (@y - other.y) < 13 * 13)
+  claim result == @is_within_13_m(other)
 
   (across, up) = ((@x - other.x).abs(), (@y - other.y).abs())
   across * across + up * up < elbow_room * elbow_room

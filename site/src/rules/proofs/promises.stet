@@ -1,0 +1,71 @@
+// Why the winners can be counted years ahead, though seeds die and the others' places shift.
+part of promises
+
+spec fn all_winners(seeds: [Seed], due: [Seed]) -> Int { forecast.winners(seeds.size, seeds, due) }
+
+// Taking out one seed that isn't due to sprout leaves the same winners.
+proof fn one_death_changes_no_winner(all: [Seed], rest: [Seed], dead: Int, end: Int, due: [Seed]) {
+  require 0 <= dead < all.size and rest.size == all.size - 1 and 0 <= end <= all.size
+  require every i in 0..rest.size {
+    rest[i] == all[if i < dead { i } else { i + 1 }]
+  }
+
+  require not due.has(all[dead])
+  decreases end
+  claim forecast.winners(end, all, due)
+    == forecast.winners(if end <= dead { end } else { end - 1 }, rest, due)
+
+  if end > 0 {
+    one_death_changes_no_winner(all, rest, dead, end - 1, due)
+    prove every i in 0..all.size {
+      if i != dead {
+        all[i] == rest[if i < dead { i } else { i - 1 }]
+      }
+    }
+
+    prove if end - 1 != dead {
+      forecast.wins(end - 1, all, due)
+        == forecast.wins(if end <= dead { end - 1 } else { end - 2 }, rest, due)
+    }
+  }
+}
+
+// The seeds before `end` that sleep on.
+spec fn survivors(seeds: [Seed], fates: [Fate], end: Int) -> [Seed] {
+  range_list(0, end).filter(i => fates.get(i) is some(:sleeps(_))).filter_map(i => seeds.get(i))
+}
+
+proof fn the_dead_change_no_winner(seeds: [Seed], fates: [Fate], end: Int, due: [Seed]) {
+  require 0 <= end <= seeds.size and fates.size == seeds.size
+  require every i, seed in seeds { fates[i] is :sleeps(_) or not due.has(seed) }
+  decreases end
+  claim all_winners(survivors(seeds, fates, end) + seeds[end..], due) == all_winners(seeds, due)
+
+  if end == 0 {
+    prove survivors(seeds, fates, end) + seeds[end..] == seeds
+  } else {
+    the_dead_change_no_winner(seeds, fates, end - 1, due)
+    kept = survivors(seeds, fates, end - 1)
+    (all, rest) = (kept + seeds[end - 1..], survivors(seeds, fates, end) + seeds[end..])
+    if fates[end - 1] is :sleeps(_) {
+      prove survivors(seeds, fates, end) == kept + [seeds[end - 1]]
+      prove all == rest
+    } else {
+      prove survivors(seeds, fates, end) == kept
+      one_death_changes_no_winner(all, rest, kept.size, all.size, due)
+    }
+  }
+}
+
+proof fn just_the_winners_bloom(seeds: [Seed], fates: [Fate], end: Int, due: [Seed]) {
+  require spring.winners_are_best_fed(seeds, fates) and spring.losers_had_a_rival(seeds, fates)
+  require every i, seed in seeds { has_sprouted(fates[i]) == due.has(seed) }
+  require 0 <= end <= seeds.size
+  decreases end
+  claim fates[..end].count(fate => fate == :blooms) == forecast.winners(end, seeds, due)
+
+  if end > 0 {
+    just_the_winners_bloom(seeds, fates, end - 1, due)
+    prove (fates[end - 1] == :blooms) == forecast.wins(end - 1, seeds, due)
+  }
+}
