@@ -157,18 +157,14 @@ fn blooms_next_spring(now: Meadow, year: Int, flowers: Int, due: [Seed]) -> Bool
   turn = after.pass_year(none) catch _ { return false }
 
   proof one_seedling_always_wins(turn.seeds, turn.fates)
-  prove turn.fates.count(fate => fate == :blooms) > 0
-  prove after.plants[now.plants.size].blooms_in(after.year)
-  prove turn.seeds == now.sleeping
   prove every i, seed in now.sleeping { has_sprouted(turn.fates[i]) == due.has(seed) }
   proof just_the_winners_bloom(now.sleeping, turn.fates, now.sleeping.size, due)
-  prove after.plants.size == now.plants.size + flowers
+
+  // Just the new plants are in flower.
   spec (older, newer) = (after.plants[..now.plants.size], after.plants[now.plants.size..])
   prove older.count(plant => plant.blooms_in(year)) == 0
   prove every plant in newer { plant.blooms_in(year) }
   prove newer.count(plant => plant.blooms_in(year)) == flowers
-  prove after.plants == older + newer
-  prove after.plants.count(plant => plant.blooms_in(year)) == flowers
   not after.flowers().is_empty() and after.flowers().size == flowers
 }
 

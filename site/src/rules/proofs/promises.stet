@@ -22,11 +22,6 @@ proof fn one_death_changes_no_winner(all: [Seed], rest: [Seed], dead: Int, end: 
         all[i] == rest[if i < dead { i } else { i - 1 }]
       }
     }
-
-    prove if end - 1 != dead {
-      forecast.wins(end - 1, all, due)
-        == forecast.wins(if end <= dead { end - 1 } else { end - 2 }, rest, due)
-    }
   }
 }
 
@@ -41,17 +36,11 @@ proof fn the_dead_change_no_winner(seeds: [Seed], fates: [Fate], end: Int, due: 
   decreases end
   claim all_winners(survivors(seeds, fates, end) + seeds[end..], due) == all_winners(seeds, due)
 
-  if end == 0 {
-    prove survivors(seeds, fates, end) + seeds[end..] == seeds
-  } else {
+  if end > 0 {
     the_dead_change_no_winner(seeds, fates, end - 1, due)
     kept = survivors(seeds, fates, end - 1)
     (all, rest) = (kept + seeds[end - 1..], survivors(seeds, fates, end) + seeds[end..])
-    if fates[end - 1] is :sleeps(_) {
-      prove survivors(seeds, fates, end) == kept + [seeds[end - 1]]
-      prove all == rest
-    } else {
-      prove survivors(seeds, fates, end) == kept
+    if fates[end - 1] is not :sleeps(_) {
       one_death_changes_no_winner(all, rest, kept.size, all.size, due)
     }
   }
