@@ -64,8 +64,9 @@ These are proved of the code in site/src/rules. They cover calls that return, an
 - A year can pass just when a flower or a sleeping seed remains, and the aim names a ripe head if there is one.
 - Each sleeper's chance or reason, and the outlook's, is the one that's defined above.
 - Whatever is thrown, a sleeper sprouts next spring just when that's its chance. Whatever is thrown in later years, it never sprouts before its chance, or at all if it has none.
-- When nothing is in flower, waiting brings the next flower in just the year that's given. If none is foretold, none blooms, and the game ends in just the year that's given.
-- The sleepers' counts are exact, have no zeros, and add up to the number asleep. The report of a throw has an outcome for each of the head's 24 or 6 seeds.
+- Each sleeper's verdict is the one that's defined above. Whatever is thrown, one that "will bloom" does, and one that "will be crowded out" is. One that "may bloom" does, unless a new seed with more food lands near it.
+- When nothing is in flower, waiting brings the next flowers in just the year that's given, and just as many as are given. If none is foretold, none blooms, and the game ends in just the year that's given.
+- The sleepers' counts are exact, have no zeros, and add up to the number asleep. The verdicts' counts are exact too, and add up to the number of sleepers that have one. The report of a throw has an outcome for each of the head's 24 or 6 seeds.
 - The map is given every flower of its year, or of the last year before it that had any. It's given the exact number of those that descend from each plant, so every plant between a flower and the first has a line to draw.
 - The meadow arrives in the first year that a flower blooms on the summit, and the summit never gets too warm.
 - A save opens on its own mountain, with a year for each move up to the first that the rules refuse.
@@ -78,13 +79,13 @@ These are only tested:
 - Which of the five outcomes each thrown seed is given, and the order of the sleepers' counts.
 - That a careful player wins mountains 1 to 6, and a careless one loses them. A search that was run once, and isn't among the tests, found a way to win each of the 9,999.
 - That the map has room for every plant, in a window of any shape.
-- That the burst button is in view, and the hint is clear of the label under it, in nine sizes of window.
-- What the page shows and does, including which move it plays and saves, which spot the outlook is for, each sleeper's look and card, that reading leaves the aim alone, which year it asks the map for, and which flowers and lines it then draws. The tests read its words, and sample the canvas's pixels, in Chromium.
+- That the burst button is in view, with or without a card, the hint is clear of the label under it, and the wind's badge is clear of the first year's labels, in nine sizes of window. On a phone that's on its side, the badge is at the bottom right.
+- What the page shows and does, including which move it plays and saves, which spot the outlook is for, each sleeper's look and card, that the notebook agrees with the cards, that reading leaves the aim alone, which year it asks the map for, and which flowers and lines it then draws. The tests read its words, and sample the canvas's pixels, in Chromium.
 
 The ranges of a save's mountain number, tilts and bursts are checked as it's read. If it can't be read, the page opens on a new game. Then, or if it can only be followed partway, the page warns that playing on will replace it.
 
 ## The code
 
-In site/src, rules/ knows nothing of the page, and paint/ draws what it's given. rules/forecast.stet works out the seeds' chances, and rules/promises.stet proves them against the game itself. game.stet, atlas.stet and reading.stet hold the state of the game, the map and the seed that's being read, scene.stet puts a frame together, and the rest are the views, their words and the keys.
+In site/src, rules/ knows nothing of the page, and paint/ draws what it's given. rules/forecast.stet works out the seeds' chances and verdicts, and rules/promises.stet proves them against the game itself. game.stet, atlas.stet and reading.stet hold the state of the game, the map and the seed that's being read, scene.stet puts a frame together, and the rest are the views, their words and the keys.
 
-It uses Stet's look, icons, dialog, shortcuts, gestures and zoom buttons. It leaves out the `Zoomable` frame, because the map shares its canvas and camera with the game, where a drag has to aim. It leaves out extra/data_table, because a flower's line is a list whose order is its meaning, and the sleepers' counts are ten short phrases at most. It leaves out tooltips and floating panels for a seed's card, which would hide the seeds beside it on a phone, and list_keys, because the arrows move over the slope in two directions.
+It uses Stet's look, icons, dialog, shortcuts, gestures and zoom buttons. It leaves out the `Zoomable` frame, because the map shares its canvas and camera with the game, where a drag has to aim. It leaves out extra/data_table, because a flower's line is a list whose order is its meaning, and the sleepers' counts are a dozen short phrases at most. It leaves out tooltips and floating panels for a seed's card, which would hide the seeds beside it on a phone, and list_keys, because the arrows move over the slope in two directions.
