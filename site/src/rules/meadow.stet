@@ -283,7 +283,7 @@ spec fn winners_among(seeds: [Seed], fates: [Fate]) -> [Seed?] {
   range_list(0, seeds.size).filter(i => fates.get(i) == :blooms).map(i => seeds.get(i))
 }
 
-pub spec fn sleepers_among(seeds: [Seed], fates: [Fate]) -> [Seed] {
+spec fn sleepers_among(seeds: [Seed], fates: [Fate]) -> [Seed] {
   range_list(0, seeds.size)
     .filter(i => fates.get(i) is some(:sleeps(_)))
     .filter_map(i => seeds.get(i))
