@@ -50,39 +50,52 @@ The forecast must never lie. Whatever is thrown, a sleeper sprouts next spring j
 
 ## The rules that it keeps
 
-These are proved of the code in site/src/rules. They cover calls that return, and it isn't proved that none panics.
+These are proved of the code in site/src/rules. All of them share three gaps. It isn't proved that the code never stops with an error. The proofs take each spot's soil, shade, height and temperature as given. And they cover what's worked out, not what the page then shows.
 
-- Every plant but the first has exactly one parent, which came before it and was in flower when its seed fell. Following the parents always ends at the first flower, and no plant is ever changed or forgotten.
-- The aimed head lets go of 24 light seeds or 6 heavy ones, every other flower of two of its own kind, and no other plant of any. A heavy seed has more food than a light one.
-- A seed's path begins at its parent, and the seed lies where that path ends, to the nearest meter. A plant has no position but its seed's.
-- Every seed stops, wherever the stones are, and rolls for three seconds at most. A mountain's stones are more than 8 m apart. Working out a year, a saved game or the map's family always comes to an end.
-- A seed sprouts just when it's at 8 to 10 °C, in deep soil and sun, and clear of every plant that's still alive that spring. A heavy one can also take thin soil and half shade.
-- A seed that doesn't sprout dies in its fifth spring, or its third if it's heavy, or at once if it missed dry land. Until then it sleeps.
-- A seedling blooms just when it beats every seedling that crowds it. More food wins, and a tie goes to the seed that was released first.
-- Each seedling that wins becomes one plant, each seed that sleeps is kept once, and nothing else is added.
-- No two flowers are ever crowded, whichever years they sprouted in. Each blooms for three years, unless the heat catches it first.
-- A year can pass just when a flower or a sleeping seed remains, and the aim names a ripe head if there is one.
-- Each sleeper's chance or reason, and the outlook's, is the one that's defined above.
-- Whatever is thrown, a sleeper sprouts next spring just when that's its chance. Whatever is thrown in later years, it never sprouts before its chance, or at all if it has none.
-- Each sleeper's verdict is the one that's defined above. Whatever is thrown, one that "will bloom" does, and one that "will be crowded out" is. One that "may bloom" does, unless a new seed with more food lands near it.
-- When nothing is in flower, waiting brings the next flowers in just the year that's given, and just as many as are given. If none is foretold, none blooms, and the game ends in just the year that's given.
-- The sleepers' counts are exact, have no zeros, and add up to the number asleep. The verdicts' counts are exact too, and add up to the number of sleepers that have one. The report of a throw has an outcome for each of the head's 24 or 6 seeds.
-- The map is given every flower of its year, or of the last year before it that had any. It's given the exact number of those that descend from each plant, so every plant between a flower and the first has a line to draw.
-- The meadow arrives in the first year that a flower blooms on the summit, and the summit never gets too warm.
-- A save opens on its own mountain, with a year for each move up to the first that the rules refuse.
+**Seeds**
+
+- The aimed head lets go of 24 light seeds or 6 heavy ones. Every other flower drops two of its own kind, and there are no other seeds.
+- A light seed's food is 1 to 4, and a heavy one's is 6 to 9.
+- A seed's path begins at its parent. The seed lies where that path ends, to the nearest meter, and its plant grows there.
+- Every seed stops, since a roll is cut off after three seconds. A mountain's stones are more than 8 m apart.
+- A seed sprouts if, and only if, its spot is at 8 to 10 °C, has deep soil and sun, and is at least 13 m from every plant that's still alive that spring. A heavy seed can also take thin soil and half shade.
+- A seed that doesn't sprout sleeps, and dies in its fifth spring, or its third if it's heavy. One that missed dry land dies in its first.
+
+**Flowers**
+
+- A seedling blooms if, and only if, it beats every seedling less than 13 m away. More food wins, and a tie goes to the seed that was released first.
+- Each winner becomes one plant, and no plant or sleeper is doubled or comes from nowhere.
+- No two flowers are ever less than 13 m apart. Each blooms for three years, unless the heat catches it first.
+- Every plant but the first has exactly one parent, which was in flower when its seed fell. Following the parents always leads to the first flower. No plant's record is ever changed or lost.
+
+**The forecast**
+
+- Each sleeper's chance, reason and verdict follow "Reading the sleeping seeds", above. So does the outlook's chance or reason.
+- Whatever is thrown, a sleeper sprouts next spring if, and only if, that's its chance. It never sprouts before its chance, or at all if it has none. A later chance is no promise, since a new flower can take the room.
+- Whatever is thrown, "will bloom" and "will be crowded out" come true. A sleeper that "may bloom" does, unless a new seed with more food lands near it.
+- When nothing is in flower, the year of the next bloom and its number of flowers come true. If no bloom is foretold, none comes, and the game ends in the year that's given.
+- The counts of sleepers and of verdicts are exact, leave none out, and have no zeros. The report of a throw counts all 24 or 6 of its seeds.
+
+**The game**
+
+- Play goes on for as long as a flower or a sleeper remains, and no longer. If anything is in flower, one head must be burst, and it can be any of them.
+- The meadow arrives in the first year that a flower blooms on the summit, at 1,060 m or higher. The summit never gets too warm.
+- The map's family tree has every flower of the chosen year, or of the last year before it that had any. Each has an unbroken line to the first, and each plant's count of the flowers that descend from it is exact.
+- Once a save has been read, it's replayed on its mountain, a year for each move, up to the first move that the rules refuse. Reading it, and getting the same meadow back, are only tested.
+- Working out a year, a saved game or the family tree never goes on for ever.
 
 These are only tested:
 
-- Which soil, shade, height and temperature a spot has. The proofs take those as they're given.
+- Which soil, shade, height and temperature a spot has.
 - How seeds fly, drift and bounce, and that they go where they're aimed. That a seed stops before its time is up, and never inside a stone, is tried from beside every stone of generated mountains.
 - That a saved game comes back as the same meadow. It's saved as its moves, so a change to the rules would change it. To catch that, site/src/rules/saves has two whole games, with a checksum of their plants and seeds in every year, and one more checksum covers random play on a hundred other mountains. A change that touches none of those games would get past them.
-- Which of the five outcomes each thrown seed is given, and the order of the sleepers' counts.
+- What the report says became of each thrown seed, and the order of the sleepers' counts.
 - That a careful player wins mountains 1 to 6, and a careless one loses them. A search that was run once, and isn't among the tests, found a way to win each of the 9,999.
 - That the map has room for every plant, in a window of any shape.
 - That the burst button is in view, with or without a card, the hint is clear of the label under it, and the wind's badge is clear of the first year's labels, in nine sizes of window. On a phone that's on its side, the badge is at the bottom right.
 - What the page shows and does, including which move it plays and saves, which spot the outlook is for, each sleeper's look and card, that the notebook agrees with the cards, that reading leaves the aim alone, which year it asks the map for, and which flowers and lines it then draws. The tests read its words, and sample the canvas's pixels, in Chromium.
 
-The ranges of a save's mountain number, tilts and bursts are checked as it's read. If it can't be read, the page opens on a new game. Then, or if it can only be followed partway, the page warns that playing on will replace it.
+As a save is read, its mountain number, tilts and bursts are checked to be in range. A save that can't be read opens as a new game, and one with a refused move opens at the year of that move. Either way, the page warns that playing on will replace it. Other damage, such as a changed tilt or a misspelled field, can open as a different game with no warning.
 
 ## The code
 
