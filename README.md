@@ -13,7 +13,12 @@ Click a flower to choose it, drag to set its tilt and burst, choose 24 light see
 - A seedling that has lost still crowds its neighbors. In a row of three, the best fed kills the second, and the second kills the third.
 - Every old save must go on giving the same meadow. So saves stay as moves, with no version, and no change may alter how a game plays out.
 - A crash of the browser may lose the last minute of play.
-- Play past the summit has no limit.
+- Play past the summit has no limit, and a map of hundreds of years may be slow.
+- A save that was edited by hand needn't be noticed.
+- "May bloom" is right, even for a sleeper that no throw could beat.
+- The sliders may change the throw while a seed is being read. Only clicks and drags on the slope, and its arrow keys, don't.
+- The game keeps its difficulty. The tests' "careless" player throws light seeds straight uphill at 40%. The same throw at 100% wins 172 of mountains 1 to 200.
+- A phone is any window from 320 by 568 upright, or from 667 by 375 on its side, with touch or without. In a smaller window, a card may push the burst button out of view.
 
 ## Reading the sleeping seeds
 
@@ -28,7 +33,7 @@ A sleeper whose chance is next spring also has a **verdict:**
 The page shows these in several places:
 
 - **The slope** gives a sleeper two leaves for a chance next spring, a halo for a later one, and a faint cross for none.
-- **"Read seeds",** or the R key, widens the view to every sleeper and opens a card on the one whose chance is soonest. Until it's closed, a click, a drag or an arrow key only chooses another sleeper, and never changes the throw or the chosen head. Outside it they aim, even on top of a seed. Escape, a burst or the map closes it. When nothing is in flower, a click on the slope opens it.
+- **"Read seeds",** or the R key, widens the view to every sleeper and opens a card on the one whose chance is soonest. Until it's closed, a click, a drag or an arrow key on the slope only chooses another sleeper, and never changes the throw or the chosen head. The sliders still do change the throw. Outside it, clicks and drags aim, even on top of a seed. Escape, a burst or the map closes it. When nothing is in flower, a click on the slope opens it.
 - **A card** gives the sleeper's stored food, its chance or reason, and its verdict if it has one. Food is 1 to 4 for a light seed, and 6 to 9 for a heavy one.
 - **The notebook** counts the sleepers by the year of their chance, and the rest by reason. Beside next spring's count it counts the cards' verdicts. It leaves out zeros. The counts never push the burst button out of view.
 - **The outlook** gives the chance or reason of a seed that stopped at the middle of the ring this autumn, or says that it would be lost off dry land.
@@ -90,7 +95,7 @@ These are only tested:
 - How seeds fly, drift and bounce, and that they go where they're aimed. That a seed stops before its time is up, and never inside a stone, is tried from beside every stone of generated mountains.
 - That a saved game comes back as the same meadow. It's saved as its moves, so a change to the rules would change it. To catch that, site/src/rules/saves has two whole games, with a checksum of their plants and seeds in every year, and one more checksum covers random play on a hundred other mountains. A change that touches none of those games would get past them.
 - What the report says became of each thrown seed, and the order of the sleepers' counts.
-- That a careful player wins mountains 1 to 6, and a careless one loses them. A search that was run once, and isn't among the tests, found a way to win each of the 9,999.
+- That a careful player wins mountains 1 to 6, and a careless one, who throws at 40%, loses them. A search that was run once, and isn't among the tests, found a way to win each of the 9,999.
 - That the map has room for every plant, in a window of any shape.
 - That the burst button is in view, with or without a card, the hint is clear of the label under it, and the wind's badge is clear of the first year's labels, in nine sizes of window. On a phone that's on its side, the badge is at the bottom right.
 - What the page shows and does, including which move it plays and saves, which spot the outlook is for, each sleeper's look and card, that the notebook agrees with the cards, that reading leaves the aim alone, which year it asks the map for, and which flowers and lines it then draws. The tests read its words, and sample the canvas's pixels, in Chromium.
