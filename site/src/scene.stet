@@ -9,6 +9,7 @@ import ./paint/brush { Brush }
 import ./paint/camera { Camera, Frame }
 import ./paint/family_map
 import ./paint/flowers
+import ./paint/framing
 import ./paint/looks { Look }
 import ./paint/sky
 import ./paint/zones
@@ -29,9 +30,9 @@ pub fn creep(share: F64) {
 // Where the camera should be heading.
 pub fn best_view(frame: Frame) -> Camera {
   if atlas.is_open { return atlas.view_in(frame) }
+  if reading.is_open { return framing.for_reading(frame, game.now) }
   landings = game.passing.map(film => film.turn.flights.map(flight => flight.seed.spot.point()))
-  sleepers = if reading.is_open { game.now.sleeping.map(seed => seed.spot.point()) } else { [] }
-  frame.close_up(game.now.extent() + (landings else []) + sleepers, game.next_spring)
+  frame.close_up(game.now.extent() + (landings else []), game.next_spring)
 }
 
 pub fn draw(brush: Brush, camera: Camera, edit behind: Backdrop, seconds: F64) {

@@ -2,10 +2,16 @@
 import browser
 import math { tau }
 import ../rules/spot { Point }
+import ./area { Area }
 import ./camera { Camera, Frame }
 
 // The density is how many of the canvas's pixels there are across a CSS pixel.
 pub data Brush { pen: CanvasRenderingContext2D, density: F64 = 1.0 }
+
+// Words on a slip of paper, which is no wider than `widest` in any font.
+pub data Label { text: Text, color: Text, center: Point, widest: F64 }
+
+pub fn Label.area(self) -> Area { Area.around(@center, @widest, 20.0) }
 
 // Clears the canvas, and gives it enough pixels to fill the frame.
 pub fn Brush.wipe(self, frame: Frame) {
@@ -59,14 +65,15 @@ pub fn Brush.disc(self, color: Str, center: Point, radius: F64) {
   @fill(color, () => @circle(center, radius))
 }
 
-// Writes on a slip of paper. The brush has to be looking at the screen.
-pub fn Brush.tag(self, text: Str, color: Str, center: Point) {
+// The brush has to be looking at the screen.
+pub fn Brush.tag(self, label: Label) {
+  center = label.center
   @pen.font = "600 12px system-ui, sans-serif"
   @pen.text_align = :center
-  width = @pen.measure_text(text).width + 14.0
+  width = min(@pen.measure_text(label.text).width + 14.0, label.widest)
   @fill("#fffcf2e0", () => @pen.round_rect(center.x - width / 2.0, center.y - 10.0, width, 20, 10))
-  @pen.fill_style = color
-  @pen.fill_text(text, center.x, center.y + 4.0)
+  @pen.fill_style = label.color
+  @pen.fill_text(label.text, center.x, center.y + 4.0, max_width: label.widest - 14.0)
 }
 
 // The rest add to the outline that `fill`, `stroke` or `dash` is about to paint.

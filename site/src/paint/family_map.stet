@@ -5,7 +5,7 @@ import ../rules/meadow { Meadow }
 import ../rules/mountain { home }
 import ../rules/plant { Plant }
 import ../rules/spot { Point }
-import ./brush { Brush }
+import ./brush { Brush, Label }
 import ./camera { Camera }
 import ./flowers { petal_color }
 
@@ -18,8 +18,7 @@ pub fn draw_dusk(brush: Brush, camera: Camera, darkness: F64) {
 }
 
 pub fn draw(brush: Brush, camera: Camera, meadow: Meadow, family: Family, traced: [Int]) {
-  // The marks grow more slowly than the land does, so zooming in pulls them apart.
-  unit = 1.2 / camera.scale.sqrt()
+  unit = unit_at(camera.scale)
   plants = meadow.plants
   brush.look_through(camera)
   draw_dead_ends(brush, plants, family, unit)
@@ -39,8 +38,18 @@ pub fn draw(brush: Brush, camera: Camera, meadow: Meadow, family: Family, traced
   }
 
   brush.look_at_screen()
-  below = camera.to_screen(home.point()).plus(Point(0.0, 16.0 + 11.5 * unit * camera.scale))
-  brush.tag("the first flower", "#4a1730", below)
+  brush.tag(label(camera))
+}
+
+// The marks grow more slowly than the land does, so zooming in pulls them apart.
+fn unit_at(scale: F64) -> F64 { 1.2 / scale.sqrt() }
+
+// How many pixels the largest blossom reaches from its spot.
+pub fn blossom_reach(scale: F64) -> F64 { 11.5 * unit_at(scale) * scale }
+
+pub fn label(camera: Camera) -> Label {
+  below = camera.to_screen(home.point()).plus(Point(0.0, 16.0 + blossom_reach(camera.scale)))
+  Label { text: "the first flower", color: "#4a1730", center: below, widest: 120.0 }
 }
 
 // These are the plants that left no heirs.

@@ -3,7 +3,7 @@ import browser
 import ../rules/climate { coldest, summit_height, warmest }
 import ../rules/mountain { half_width }
 import ../rules/spot { Point, bulge }
-import ./brush { Brush }
+import ./brush { Brush, Label }
 import ./camera { Camera }
 
 const below_all = -600.0
@@ -38,19 +38,23 @@ pub fn draw_snow(brush: Brush, heat_line: F64, outline: [Point]) {
 }
 
 pub fn draw_labels(brush: Brush, camera: Camera, heat_line: F64) {
-  frost_line = heat_line + F64(warmest - coldest)
   brush.look_at_screen()
-  brush.tag("↓ too warm next spring", "#8a3a12", label_at(camera, heat_line, 13.0))
-  (cold, summit) = (label_at(camera, frost_line, -13.0), label_at(camera, F64(summit_height), 0.0))
-  brush.tag("↑ too cold next spring", "#2b5680", cold)
+  for label in labels(camera, heat_line) { brush.tag(label) }
+}
+
+// The labels of the heat line, the snow line and the summit.
+pub fn labels(camera: Camera, heat_line: F64) -> List<Label> {
+  warm = label_at(camera, heat_line, 13.0)
+  cold = label_at(camera, heat_line + F64(warmest - coldest), -13.0)
+  top = label_at(camera, F64(summit_height), 0.0)
 
   // As the snow line passes the summit's, that label steps aside.
-  is_in_the_way = (summit.y - cold.y).abs() < 21.0
-  brush.tag(
-    "summit",
-    "#5b3d8f",
-    if is_in_the_way { Point(cold.x + 120.0, summit.y) } else { summit },
-  )
+  summit = if (top.y - cold.y).abs() < 21.0 { Point(cold.x + 120.0, top.y) } else { top }
+  [
+    Label { text: "↓ too warm next spring", color: "#8a3a12", center: warm, widest: 180.0 },
+    Label { text: "↑ too cold next spring", color: "#2b5680", center: cold, widest: 170.0 },
+    Label { text: "summit", color: "#5b3d8f", center: summit, widest: 70.0 },
+  ]
 }
 
 // A label sits `drop` pixels below its line, as far left as the screen and the mountain allow.
