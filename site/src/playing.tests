@@ -1,7 +1,8 @@
 // Helpers for the page's tests. They keep a meadow of their own beside the page's, to know what
 // ought to be on the canvas, and where.
 import json
-import test_tabs { BrowserTab, TestColor, css, open_tab, wait }
+import test_tabs { BrowserTab, TestColor, css, open_blank_tab, open_tab, wait }
+import ./paint/area { Area }
 import ./paint/camera { Camera, Frame }
 import ./rules/autumn { Aim }
 import ./rules/flight { Throw }
@@ -19,6 +20,16 @@ pub fn open_game() -> BrowserTab {
   tab = open_tab("/")
   tab.set_frame_rate(2)
   settle()
+  tab
+}
+
+// Touch makes the buttons larger. The camera cuts, so it's at rest after one frame.
+pub fn open_device(has_touch: Bool) -> BrowserTab {
+  tab = open_blank_tab()
+  if has_touch { tab.add_touch_screen() }
+  tab.visit("/")
+  tab.set_frame_rate(2)
+  tab.set_reduced_motion(true)
   tab
 }
 
@@ -41,6 +52,31 @@ pub fn settle() { wait(3s) }
 pub fn burst(tab: BrowserTab) {
   tab.click("Burst the seed head")
   tab.click("Skip ahead")
+}
+
+pub fn frame_of(tab: BrowserTab) -> Frame {
+  canvas = tab.bounding_box(css("canvas"))
+  Frame { width: canvas.width.round(), height: canvas.height.round() }
+}
+
+// Where each button and badge lies over the canvas.
+pub fn controls(tab: BrowserTab) -> List<Area> {
+  tab.bounding_boxes(css(".stage :is(button, p)")).map(box => {
+    Area { left: box.x, top: box.y, right: box.x + box.width, bottom: box.y + box.height }
+  })
+}
+
+pub fn is_whole_button_in_view(tab: BrowserTab) -> Bool {
+  (button, notebook) = (tab.bounding_box(css(".go")), tab.bounding_box(css(".notebook")))
+  notebook.y <= button.y and button.y + button.height <= notebook.y + notebook.height
+}
+
+// This fails if a button is in the way.
+pub fn tap_at(tab: BrowserTab, has_touch: Bool, camera: Camera, point: Point) {
+  if not has_touch { return click_at(tab, camera, point) }
+  pixel = camera.to_screen(point)
+  tab.finger_down(css("canvas"), pixel.x, pixel.y)
+  tab.finger_up()
 }
 
 pub fn close_up(meadow: Meadow) -> Camera {

@@ -1,0 +1,84 @@
+// No button or badge hides what a player has come to look at.
+import test_tabs { BrowserTab, css, wait }
+import ./paint/area { Area }
+import ./paint/camera { Camera }
+import ./paint/framing
+import ./paint/zones
+import ./playing {
+  color_at, controls, frame_of, is_near, is_whole_button_in_view, load, open_device, tap_at,
+}
+import ./rules/meadow { Meadow }
+import ./rules/players
+import ./rules/spot { Point }
+
+with test_tabs
+
+// Opens the game of full light throws in this year.
+fn play_until(tab: BrowserTab, year: Int, number: Int) -> Meadow {
+  saved = players.uphill_until(year, number, :light, 100)
+  load(tab, saved)
+  saved.replay().meadow
+}
+
+// Whether all of this is on the canvas, and under none of the controls.
+fn is_clear(mark: Area, camera: Camera, covers: [Area]) -> Bool {
+  0.0 <= mark.left
+    and mark.right <= camera.frame.width
+    and 0.0 <= mark.top
+    and mark.bottom <= camera.frame.height
+    and not covers.any(cover => cover.overlaps(mark))
+}
+
+// Any sleeper can be chosen, so each needs room for the ring.
+fn hidden_sleepers(meadow: Meadow, camera: Camera, covers: [Area]) -> Int {
+  ring = 23.0 * max(camera.scale, 1.3)
+  meadow.sleeping.count(seed => {
+    not is_clear(Area.around(camera.to_screen(seed.spot.point()), ring, ring), camera, covers)
+  })
+}
+
+fn clear_labels(meadow: Meadow, camera: Camera, covers: [Area]) -> List<Text> {
+  labels = zones.labels(camera, F64(meadow.weather(meadow.year + 1).heat_line()))
+  labels.filter(label => is_clear(label.area(), camera, covers)).map(label => label.text)
+}
+
+test "on a phone, the highest sleepers can be seen and tapped while reading" {
+  set_time_limit(120s)
+  has_touch = each(false, true)
+  tab = open_device(has_touch)
+  tab.resize(360, 640)
+  meadow = play_until(tab, 16, 32)
+  tab.click("Read seeds")
+  wait(1s)
+  camera = framing.for_reading(frame_of(tab), meadow)
+  expect meadow.sleeping.size == 172 and hidden_sleepers(meadow, camera, controls(tab)) == 0
+
+  seed = meadow.sleeping.first_where(seed => seed.spot.height() == 981) else panic("no seed")
+  tap_at(tab, has_touch, camera, seed.spot.point())
+  expect tab.texts(css(".seed-card h2")) == ["A light seed at 981 m"]
+  expect tab.has_text(css(".seed-card"), "It fell in year 14.")
+  expect tab.has_text(css(".seed-card"), "Its stored food is 3.")
+  expect tab.texts(css(".hopeful dd:not(.verdicts)"))
+    == ["16 in year 17", "17 in year 18", "3 in year 19"]
+
+  wait(1s)
+  rim = seed.spot.point().plus(Point(13.0 / camera.scale, 0.0))
+  expect is_near(color_at(tab, camera, rim), 0xa8325e)
+}
+
+test "on a phone, the sleepers, the ring, the labels and the burst button show while reading" {
+  set_time_limit(180s)
+  tab = open_device(each(false, true))
+  games = [(88, 10, 360, 640), (3, 16, 360, 640), (3, 18, 360, 640), (53, 16, 320, 568)]
+  for (number, year, width, height) in games {
+    tab.resize(width, height)
+    meadow = play_until(tab, year, number)
+    tab.click("Read seeds")
+    camera = framing.for_reading(frame_of(tab), meadow)
+    expect hidden_sleepers(meadow, camera, controls(tab)) == 0 and is_whole_button_in_view(tab)
+
+    // In year 10, the summit is still far above the view.
+    labels: List<Text> = ["↓ too warm next spring", "↑ too cold next spring", "summit"]
+    expect clear_labels(meadow, camera, controls(tab)) == labels[..if year == 10 { 2 } else { 3 }]
+  }
+}
