@@ -13,6 +13,12 @@ import ./rules/spot { Point }
 // The canvas's size in a test's window.
 pub const frame = Frame { width: 940.0, height: 800.0 }
 
+// Phones and larger windows. From 721 pixels across, the notebook is beside the slope.
+pub const windows = [
+  (844, 390), (932, 430), (667, 375), (721, 375), (390, 700), (360, 640), (320, 568), (768, 1024),
+  (1024, 601), (1280, 800),
+]
+
 // What the controls are set to when the page opens.
 pub const opening = Aim { head: 0, throw: Throw { kind: :light, tilt: 0, burst: 50 } }
 

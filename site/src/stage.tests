@@ -1,18 +1,13 @@
 import test_tabs { BrowserTab, css, wait }
 import ./paint/camera { Frame }
 import ./paint/zones
-import ./playing { close_up, color_at, is_near, load, open_game, open_saved, whole_map }
+import ./playing { close_up, color_at, is_near, load, open_game, open_saved, whole_map, windows }
 import ./rules/journal { Journal }
 import ./rules/meadow { Meadow }
 import ./rules/mountain { Ground, Mountain }
 import ./rules/players { Player }
 
 with test_tabs
-
-const windows = [
-  (844, 390), (932, 430), (667, 375), (390, 700), (360, 640), (320, 568), (768, 1024), (1024, 601),
-  (1280, 800),
-]
 
 // Finds a place in this band with the same sunny ground all round it, and no tree in front.
 fn patch_of(ground: Ground, slope: Mountain, lowest: Int) -> Point? {

@@ -1,4 +1,5 @@
 // No button or badge hides what a player has come to look at.
+import random
 import test_tabs { BrowserTab, css, wait }
 import ./paint/area { Area }
 import ./paint/camera { Camera }
@@ -6,9 +7,10 @@ import ./paint/framing
 import ./paint/zones
 import ./playing {
   color_at, controls, frame_of, is_near, is_whole_button_in_view, load, open_device, tap_at,
+  windows,
 }
 import ./rules/meadow { Meadow }
-import ./rules/players
+import ./rules/players { Player }
 import ./rules/spot { Point }
 
 with test_tabs
@@ -18,6 +20,22 @@ fn play_until(tab: BrowserTab, year: Int, number: Int) -> Meadow {
   saved = players.uphill_until(year, number, :light, 100)
   load(tab, saved)
   saved.replay().meadow
+}
+
+// Every autumn of games that climb, stray to either side, go downhill or stay past the summit.
+fn many_meadows() -> List<Meadow> {
+  var dice = random.new(1), meadows = List<Meadow>()
+  tilts = [0, 0, 0, 0, -15, 15, -35, 35, -60, 60, -90, 90, 180]
+  games = tilts.map(tilt => players.wander(dice.between(1, 9999), tilt, 22))
+  for game in games + [Player.careful.record_until(26, 1)] {
+    var meadow = Meadow(game.mountain)
+    for move in game.moves {
+      _ = meadow.pass_year(move)
+      meadows.push(meadow)
+    }
+  }
+
+  meadows
 }
 
 // Whether all of this is on the canvas, and under none of the controls.
@@ -80,5 +98,28 @@ test "on a phone, the sleepers, the ring, the labels and the burst button show w
     // In year 10, the summit is still far above the view.
     labels: List<Text> = ["↓ too warm next spring", "↑ too cold next spring", "summit"]
     expect clear_labels(meadow, camera, controls(tab)) == labels[..if year == 10 { 2 } else { 3 }]
+  }
+}
+
+test "in any game and window, reading shows every sleeper and both lines' labels" {
+  set_time_limit(180s)
+  (tab, meadows) = (open_device(each(false, true)), many_meadows())
+
+  // This year's wind has the longest name.
+  _ = play_until(tab, 5, 1)
+  tab.click("Read seeds")
+  expect tab.has_text(css(".wind"), "down and right")
+  for (width, height) in windows {
+    tab.resize(width, height)
+    (frame, covers) = (frame_of(tab), controls(tab))
+    for meadow in meadows.filter(meadow => not meadow.sleeping.is_empty()) {
+      camera = framing.for_reading(frame, meadow)
+      expect hidden_sleepers(meadow, camera, covers) == 0
+
+      // The summit's label may be out of view, but never under anything.
+      labels = zones.labels(camera, F64(meadow.weather(meadow.year + 1).heat_line()))
+      expect labels[..2].all(label => is_clear(label.area(), camera, covers))
+      expect not labels.any(label => covers.any(cover => cover.overlaps(label.area())))
+    }
   }
 }
