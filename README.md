@@ -34,6 +34,7 @@ The page shows these in several places:
 
 - **The slope** gives a sleeper two leaves for a chance next spring, a halo for a later one, and a faint cross for none.
 - **"Read seeds",** or the R key, widens the view to every sleeper and opens a card on the one whose chance is soonest. Until it's closed, a click, a drag or an arrow key on the slope only chooses another sleeper, and never changes the throw or the chosen head. The sliders still do change the throw. Outside it, clicks and drags aim, even on top of a seed. Escape, a burst or the map closes it. When nothing is in flower, a click on the slope opens it.
+- **The reading view** pulls back and slides until no button or badge covers a sleeper, the ring or a label. If the summit wasn't in view anyway, its label is left out unless there's room for all of it.
 - **A card** gives the sleeper's stored food, its chance or reason, and its verdict if it has one. Food is 1 to 4 for a light seed, and 6 to 9 for a heavy one.
 - **The notebook** counts the sleepers by the year of their chance, and the rest by reason. Beside next spring's count it counts the cards' verdicts. It leaves out zeros. The counts never push the burst button out of view.
 - **The outlook** gives the chance or reason of a seed that stopped at the middle of the ring this autumn, or says that it would be lost off dry land.

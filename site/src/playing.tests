@@ -9,6 +9,7 @@ import ./rules/flight { Throw }
 import ./rules/journal { Journal }
 import ./rules/meadow { Meadow }
 import ./rules/spot { Point }
+import ./stage
 
 // The canvas's size in a test's window.
 pub const frame = Frame { width: 940.0, height: 800.0 }
@@ -60,9 +61,11 @@ pub fn burst(tab: BrowserTab) {
   tab.click("Skip ahead")
 }
 
+// The frame that the page has while seeds are being read.
 pub fn frame_of(tab: BrowserTab) -> Frame {
   canvas = tab.bounding_box(css("canvas"))
-  Frame { width: canvas.width.round(), height: canvas.height.round() }
+  covers = controls(tab).map(control => control.grown(stage.control_gap))
+  Frame { width: canvas.width.round(), height: canvas.height.round(), covers }
 }
 
 // Where each button and badge lies over the canvas.

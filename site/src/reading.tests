@@ -1,7 +1,9 @@
 import test_tabs { BrowserTab, css, wait }
-import ./paint/camera { Camera, Frame }
+import ./paint/camera { Camera }
+import ./paint/framing
 import ./playing {
-  burst, click_at, close_up, color_at, is_near, load, open_game, open_saved, point_at, settle,
+  burst, click_at, close_up, color_at, frame_of, is_near, load, open_game, open_saved, point_at,
+  settle,
 }
 import ./rules/meadow { Meadow }
 import ./rules/players
@@ -16,9 +18,8 @@ fn aim(tab: BrowserTab) -> List<Text> {
   tab.texts(css(`fieldset :is(h2, .sliders b, [aria-pressed="true"] strong)`))
 }
 
-fn reading_view(meadow: Meadow, frame: Frame = playing.frame) -> Camera {
-  sleepers = meadow.sleeping.map(seed => seed.spot.point())
-  frame.close_up(meadow.extent() + sleepers, meadow.weather(meadow.year + 1))
+fn reading_view(tab: BrowserTab, meadow: Meadow) -> Camera {
+  framing.for_reading(frame_of(tab), meadow)
 }
 
 test "a sleeper tells its kind, height, years and chance, and leaves the aim as it was" {
@@ -30,7 +31,7 @@ test "a sleeper tells its kind, height, years and chance, and leaves the aim as 
   expect before[1..] == ["6 heavy seeds", "straight uphill", "100%"]
   tab.click("Read seeds")
   settle()
-  (camera, at) = (reading_view(meadow), meadow.sleeping[0].spot.point())
+  (camera, at) = (reading_view(tab, meadow), meadow.sleeping[0].spot.point())
   click_at(tab, camera, at)
   expect card(tab) == [
     "A heavy seed at 234 m",
@@ -70,8 +71,7 @@ test "a click or a finger chooses the sleeper that it's on, even one far below t
   for is_phone in [false, true] {
     if is_phone { tab.resize(390, 700) }
     wait(500ms)
-    canvas = tab.bounding_box(css("canvas"))
-    camera = reading_view(meadow, frame: Frame { width: canvas.width, height: canvas.height })
+    camera = reading_view(tab, meadow)
     for way in [0.0, 90.0, 180.0, 270.0] {
       seed = meadow.sleeping.max_by(seed => seed.spot.point().dot(Point.toward(way, 1.0)))
         else panic("no seed")
@@ -183,7 +183,7 @@ fn read_at(tab: BrowserTab, number: Int, year: Int, heights: [Int]) -> List<Text
   wait(1s)
   heights.flat_map(height => {
     meadow.sleeping.filter(seed => seed.spot.height() == height).map(seed => {
-      click_at(tab, reading_view(meadow), seed.spot.point())
+      click_at(tab, reading_view(tab, meadow), seed.spot.point())
       card(tab)[2..].join(" ")
     })
   })

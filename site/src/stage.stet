@@ -5,6 +5,7 @@ import extra/gestures
 import extra/zoomable/buttons
 import ./atlas
 import ./game
+import ./paint/area { Area }
 import ./paint/backdrop { Backdrop }
 import ./paint/brush { Brush }
 import ./paint/camera { Camera, Frame, closest_scale }
@@ -16,6 +17,9 @@ import ./words
 
 // A tap picks a flower that's within this many pixels.
 const tap_reach = 20.0
+
+// What has to be seen keeps this many pixels from a button, so that a finger can tell them apart.
+pub const control_gap = 4.0
 
 // The camera of the latest frame.
 var lens: Camera? = none
@@ -144,7 +148,7 @@ fn animate(canvas: HTMLCanvasElement) {
 
     game.advance(elapsed)
     scene.creep(share)
-    scene.draw(brush, glide(size_of(canvas), share), edit behind, seconds)
+    scene.draw(brush, glide(frame_of(canvas), share), edit behind, seconds)
   }
 }
 
@@ -156,6 +160,20 @@ fn glide(frame: Frame, share: F64) -> Camera {
   moved
 }
 
-fn size_of(canvas: HTMLCanvasElement) -> Frame {
-  Frame { width: F64(max(canvas.client_width, 2)), height: F64(max(canvas.client_height, 2)) }
+fn frame_of(canvas: HTMLCanvasElement) -> Frame {
+  Frame {
+    width: F64(max(canvas.client_width, 2)),
+    height: F64(max(canvas.client_height, 2)),
+    covers: if reading.is_open { controls_over(canvas) } else { [] },
+  }
+}
+
+// They're measured, since their sizes depend on their words, the font and the pointer.
+fn controls_over(canvas: HTMLCanvasElement) -> List<Area> {
+  corner = canvas.get_bounding_client_rect()
+  document.query_selector_all(".stage :is(button, p)").map(control => {
+    box = control.get_bounding_client_rect()
+    (left, top) = (box.x - corner.x, box.y - corner.y)
+    Area { left, top, right: left + box.width, bottom: top + box.height }.grown(control_gap)
+  })
 }

@@ -2,7 +2,7 @@
 import random
 import test_tabs { BrowserTab, css, wait }
 import ./paint/area { Area }
-import ./paint/camera { Camera }
+import ./paint/camera { Camera, Frame }
 import ./paint/framing
 import ./paint/zones
 import ./playing {
@@ -115,6 +115,9 @@ test "in any game and window, reading shows every sleeper and both lines' labels
     for meadow in meadows.filter(meadow => not meadow.sleeping.is_empty()) {
       camera = framing.for_reading(frame, meadow)
       expect hidden_sleepers(meadow, camera, covers) == 0
+
+      // It doesn't get there by shrinking the meadow to a dot.
+      expect camera.scale >= 0.5 * framing.for_reading(Frame { ..frame, covers: [] }, meadow).scale
 
       // The summit's label may be out of view, but never under anything.
       labels = zones.labels(camera, F64(meadow.weather(meadow.year + 1).heat_line()))

@@ -2,11 +2,25 @@
 import ../rules/climate { Weather }
 import ../rules/mountain { half_width, peak }
 import ../rules/spot { Point }
+import ./area { Area }
 
 pub const closest_scale = 3.0
 
-// The canvas's size in CSS pixels.
-pub data Frame { width: F64, height: F64 }
+// The canvas's size in CSS pixels, and the buttons and badges over it that a view has to avoid.
+pub data Frame { width: F64, height: F64, covers: List<Area> = [] }
+
+pub fn Frame.area(self) -> Area { Area { left: 0.0, top: 0.0, right: @width, bottom: @height } }
+
+pub fn Frame.shows(self, marks: [Area]) -> Bool {
+  marks.all(mark => @area().holds(mark) and not @covers.any(cover => cover.overlaps(mark)))
+}
+
+// The areas that nothing covers. Whatever the frame shows is inside one of them.
+pub fn Frame.rooms(self) -> List<Area> {
+  var rooms: List<Area> = [@area()]
+  for cover in @covers { rooms = rooms.flat_map(room => room.without(cover)) }
+  rooms
+}
 
 // The scale is in pixels to the meter.
 pub data Camera { frame: Frame, center: Point, scale: F64 }
@@ -18,6 +32,11 @@ pub fn Camera.to_screen(self, point: Point) -> Point {
 
 pub fn Camera.to_mountain(self, x: F64, y: F64) -> Point {
   @center.plus(Point(x - @frame.width / 2.0, @frame.height / 2.0 - y).times(1.0 / @scale))
+}
+
+// Moves the picture by so many pixels.
+pub fn Camera.slid(self, pixels: Point) -> Camera {
+  Camera { ..self, center: @center.plus(Point(-pixels.x, pixels.y).times(1.0 / @scale)) }
 }
 
 // The camera that has moved this share of the way to the other. Once it's near, it comes to rest.

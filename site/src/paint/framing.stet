@@ -1,9 +1,75 @@
 // The views in which a player has to see, and be able to tap, every one of something.
 import ../rules/meadow { Meadow }
+import ../rules/spot { Point }
+import ./area { Area }
 import ./camera { Camera, Frame }
+import ./looks
+import ./zones
 
-// Shows every sleeper as well as the flowers.
+// Shows every sleeper as well as the flowers, with room for the ring and the labels.
 pub fn for_reading(frame: Frame, meadow: Meadow) -> Camera {
   points = meadow.extent() + meadow.sleeping.map(seed => seed.spot.point())
-  frame.close_up(points, meadow.weather(meadow.year + 1))
+  spring = meadow.weather(meadow.year + 1)
+  (usual, heat_line) = (frame.close_up(points, spring), F64(spring.heat_line()))
+  corners = corners_of(points)
+
+  // For most of the climb the summit is far out of view, and it can stay there.
+  has_summit = frame.area().overlaps(zones.summit_label(usual, heat_line).area())
+  uncovered(
+    usual,
+    (needed, room) => away_from_labels(needed, room, frame),
+    camera => {
+      var labels = zones.line_labels(camera, heat_line)
+      if has_summit { labels.push(zones.summit_label(camera, heat_line)) }
+      seeds = on_screen(camera, corners).grown(looks.ring_reach(camera.scale))
+      labels.map(label => label.area()) + [seeds]
+    },
+  )
+}
+
+// The labels keep to the left of the screen and are drawn over the seeds, so a view that has to
+// move goes a little to the right, and to the left only to stay on the screen.
+fn away_from_labels(needed: Area, room: Area, frame: Frame) -> F64 {
+  min((room.right - needed.right).clamp(0.0, 60.0), frame.width - needed.right)
+}
+
+// The usual view, if the frame shows all of its marks. Otherwise it's pulled back until they fit
+// in a room, and slid into the widest that will do. Marks don't shrink as the land does, so this
+// has to try one scale after another. `sideways` says how many pixels to slide to the right.
+fn uncovered(
+  usual: Camera,
+  sideways: fn(Area, Area) -> F64,
+  marks: fn(Camera) -> List<Area>,
+) -> Camera {
+  frame = usual.frame
+  if frame.shows(marks(usual)) { return usual }
+  rooms = frame.rooms().sorted_by(room => room.left - room.right)
+  for step in 0..80 {
+    wider = Camera { ..usual, scale: usual.scale * 0.97.pow(F64(step)) }
+    for room in rooms {
+      // A label rises and falls with its curved line, so the slide across has to come first.
+      across = wider.slid(Point(sideways(space_for(marks(wider)), room), 0.0))
+      camera = across.slid(Point(0.0, space_for(marks(across)).slide_into(room).y))
+      if frame.shows(marks(camera)) { return camera }
+    }
+  }
+
+  // Only a window that's much smaller than a phone's has no room at all.
+  usual
+}
+
+// The spare pixel keeps rounding from leaving a mark just over an edge.
+fn space_for(marks: [Area]) -> Area {
+  (area.around_all(marks) else panic("a view has at least one mark")).grown(1.0)
+}
+
+// The top left and bottom right corners of the land that these points lie in.
+fn corners_of(points: [Point]) -> (Point, Point) {
+  (xs, ys) = (points.map(point => point.x), points.map(point => point.y))
+  (Point(xs.min() else 0.0, ys.max() else 0.0), Point(xs.max() else 0.0, ys.min() else 0.0))
+}
+
+fn on_screen(camera: Camera, corners: (Point, Point)) -> Area {
+  (from, to) = (camera.to_screen(corners.0), camera.to_screen(corners.1))
+  Area { left: from.x, top: from.y, right: to.x, bottom: to.y }
 }

@@ -57,6 +57,9 @@ pub fn Look.draw(self, brush: Brush, kind: Kind, at: Point, size: F64) {
   if self != :cross { flowers.draw_seed(brush, kind, at, size: size) }
 }
 
+// How many pixels the chosen seed's ring reaches, which is farther than any look does.
+pub fn ring_reach(scale: F64) -> F64 { 11.5 * size_at(scale) * scale }
+
 // Circles the seed that's being read.
 pub fn draw_chosen(brush: Brush, at: Point, size: F64) {
   for (color, width) in [("#fff", 3.0), ("#a8325e", 1.6)] {

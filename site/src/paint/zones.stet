@@ -42,19 +42,32 @@ pub fn draw_labels(brush: Brush, camera: Camera, heat_line: F64) {
   for label in labels(camera, heat_line) { brush.tag(label) }
 }
 
-// The labels of the heat line, the snow line and the summit.
+// The summit may lie beyond what a view was chosen to show. Among buttons, its label is left out
+// unless all of it can be seen.
 pub fn labels(camera: Camera, heat_line: F64) -> List<Label> {
-  warm = label_at(camera, heat_line, 13.0)
-  cold = label_at(camera, heat_line + F64(warmest - coldest), -13.0)
-  top = label_at(camera, F64(summit_height), 0.0)
+  var shown = line_labels(camera, heat_line)
+  summit = summit_label(camera, heat_line)
+  if camera.frame.covers.is_empty() or camera.frame.shows([summit.area()]) { shown.push(summit) }
+  shown
+}
 
-  // As the snow line passes the summit's, that label steps aside.
-  summit = if (top.y - cold.y).abs() < 21.0 { Point(cold.x + 120.0, top.y) } else { top }
+pub fn line_labels(camera: Camera, heat_line: F64) -> List<Label> {
+  (warm, cold) = (label_at(camera, heat_line, 13.0), cold_label_at(camera, heat_line))
   [
     Label { text: "↓ too warm next spring", color: "#8a3a12", center: warm, widest: 180.0 },
     Label { text: "↑ too cold next spring", color: "#2b5680", center: cold, widest: 170.0 },
-    Label { text: "summit", color: "#5b3d8f", center: summit, widest: 70.0 },
   ]
+}
+
+// As the snow line passes the summit's, this steps aside.
+pub fn summit_label(camera: Camera, heat_line: F64) -> Label {
+  (top, cold) = (label_at(camera, F64(summit_height), 0.0), cold_label_at(camera, heat_line))
+  center = if (top.y - cold.y).abs() < 21.0 { Point(cold.x + 120.0, top.y) } else { top }
+  Label { text: "summit", color: "#5b3d8f", center, widest: 70.0 }
+}
+
+fn cold_label_at(camera: Camera, heat_line: F64) -> Point {
+  label_at(camera, heat_line + F64(warmest - coldest), -13.0)
 }
 
 // A label sits `drop` pixels below its line, as far left as the screen and the mountain allow.
