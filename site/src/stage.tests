@@ -1,7 +1,9 @@
 import test_tabs { BrowserTab, css, wait }
 import ./paint/camera { Frame }
 import ./paint/zones
-import ./playing { close_up, color_at, is_near, load, open_game, open_saved, whole_map, windows }
+import ./playing {
+  close_up, color_at, is_near, load, open_device, open_game, open_saved, whole_map, windows,
+}
 import ./rules/journal { Journal }
 import ./rules/meadow { Meadow }
 import ./rules/mountain { Ground, Mountain }
@@ -98,7 +100,8 @@ test "the burst button is in view in a window of any size" {
 
 test "the burst button and the whole of the longest card are in view together" {
   set_time_limit(180s)
-  tab = open_saved(players.uphill_until(2, 1, :light, 100))
+  tab = open_device(each(false, true))
+  load(tab, players.uphill_until(2, 1, :light, 100))
   for (width, height) in windows {
     tab.resize(width, height)
     tab.click("Read seeds")
