@@ -3,6 +3,7 @@ import random
 import test_tabs { BrowserTab, css, wait }
 import ./paint/area { Area }
 import ./paint/camera { Camera, Frame }
+import ./paint/family_map
 import ./paint/framing
 import ./paint/zones
 import ./playing {
@@ -125,4 +126,34 @@ test "in any game and window, reading shows every sleeper and both lines' labels
       expect not labels.any(label => covers.any(cover => cover.overlaps(label.area())))
     }
   }
+}
+
+fn hidden_plants(spots: [Point], camera: Camera, covers: [Area]) -> Int {
+  // Any flower can be traced, and then it's this many pixels across.
+  blossom = 27.6 * camera.scale.sqrt()
+  spots.count(spot => {
+    not is_clear(Area.around(camera.to_screen(spot), blossom, blossom), camera, covers)
+  })
+}
+
+test "on a phone, the final map's flowers and its label can be seen, and a flower can be tapped" {
+  set_time_limit(180s)
+  has_touch = each(false, true)
+  tab = open_device(has_touch)
+  for (number, width, height, count) in [(53, 320, 568, 29), (190, 360, 640, 44)] {
+    tab.resize(width, height)
+    meadow = play_until(tab, 20, number)
+    wait(6s)
+    camera = frame_of(tab).whole_mountain(meadow.sites())
+    expect meadow.extent().size == count
+    expect hidden_plants(meadow.extent(), camera, controls(tab)) == 0
+    expect is_clear(family_map.label(camera).area(), camera, controls(tab))
+
+    top = meadow.plants[meadow.highest_flower() else 0].spot().point()
+    expect is_near(color_at(tab, camera, top), 0xfff3b8)
+    tap_at(tab, has_touch, camera, top)
+  }
+
+  expect tab.is_visible("Close the map") and tab.is_visible("One line, of 7 generations")
+  expect tab.texts(css(".forebears b"))[0].ends_with("at 1,131 m")
 }
