@@ -157,3 +157,20 @@ test "on a phone, the final map's flowers and its label can be seen, and a flowe
   expect tab.is_visible("Close the map") and tab.is_visible("One line, of 7 generations")
   expect tab.texts(css(".forebears b"))[0].ends_with("at 1,131 m")
 }
+
+test "in any game and window, the whole map shows every plant and the first one's label" {
+  set_time_limit(180s)
+  (tab, meadows) = (open_device(each(false, true)), many_meadows())
+  tab.click("Map")
+  for (width, height) in windows {
+    tab.resize(width, height)
+    (frame, covers) = (frame_of(tab), controls(tab))
+    for meadow in meadows {
+      // The timeline can go back to any year, so the plants that have died count too.
+      camera = frame.whole_mountain(meadow.sites())
+      expect hidden_plants(meadow.sites(), camera, covers) == 0
+      expect is_clear(family_map.label(camera).area(), camera, covers)
+      expect camera.scale >= 0.5 * frame.whole_mountain(meadow.sites()).scale
+    }
+  }
+}
