@@ -47,6 +47,7 @@ The forecast must never lie. Whatever is thrown, a sleeper sprouts next spring j
 
 - The first flower is the one plant that has no parent.
 - Reaching the summit opens the final map, but doesn't end the game. Only the death of the last seed does, and then the map traces the last flowers that bloomed. The seeds in a ripe head count as living.
+- Until it's zoomed in, the map pulls back and slides so that no button covers a plant of any year, or "the first flower".
 - Each flower that isn't aimed drops two seeds nearby, of the kind that it grew from.
 - A flower blooms for three years, unless the heat catches it first. The cold only stops seeds.
 - Seedlings that are less than 13 m apart are crowded. One blooms only if it beats every seedling that near, and a tie goes to the seed that was released first. A seed that near to a grown plant sleeps.

@@ -1,6 +1,7 @@
 // The state of the map: whether it's open, which year it shows, and whose line is traced.
 import ./game
 import ./paint/camera { Camera, Frame }
+import ./paint/framing
 import ./rules/lineage { Family }
 import ./rules/spot { Point }
 
@@ -67,7 +68,7 @@ pub fn trace_next(step: Int) {
   @chosen_flower = game.now.next_along(@family.flowers, @traced[0], step)
 }
 
-pub fn whole_in(frame: Frame) -> Camera { frame.whole_mountain(@sites) }
+pub fn whole_in(frame: Frame) -> Camera { framing.for_map(frame, @sites) }
 
 pub fn view_in(frame: Frame) -> Camera { Camera { ..(@zoomed else whole_in(frame)), frame } }
 

@@ -61,7 +61,7 @@ pub fn burst(tab: BrowserTab) {
   tab.click("Skip ahead")
 }
 
-// The frame that the page has while seeds are being read.
+// The frame that the page has while seeds are being read, or the map is open.
 pub fn frame_of(tab: BrowserTab) -> Frame {
   canvas = tab.bounding_box(css("canvas"))
   covers = controls(tab).map(control => control.grown(stage.control_gap))

@@ -164,7 +164,7 @@ fn frame_of(canvas: HTMLCanvasElement) -> Frame {
   Frame {
     width: F64(max(canvas.client_width, 2)),
     height: F64(max(canvas.client_height, 2)),
-    covers: if reading.is_open { controls_over(canvas) } else { [] },
+    covers: if reading.is_open or atlas.is_open { controls_over(canvas) } else { [] },
   }
 }
 

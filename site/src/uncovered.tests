@@ -144,7 +144,7 @@ test "on a phone, the final map's flowers and its label can be seen, and a flowe
     tab.resize(width, height)
     meadow = play_until(tab, 20, number)
     wait(6s)
-    camera = frame_of(tab).whole_mountain(meadow.sites())
+    camera = framing.for_map(frame_of(tab), meadow.sites())
     expect meadow.extent().size == count
     expect hidden_plants(meadow.extent(), camera, controls(tab)) == 0
     expect is_clear(family_map.label(camera).area(), camera, controls(tab))
@@ -167,7 +167,7 @@ test "in any game and window, the whole map shows every plant and the first one'
     (frame, covers) = (frame_of(tab), controls(tab))
     for meadow in meadows {
       // The timeline can go back to any year, so the plants that have died count too.
-      camera = frame.whole_mountain(meadow.sites())
+      camera = framing.for_map(frame, meadow.sites())
       expect hidden_plants(meadow.sites(), camera, covers) == 0
       expect is_clear(family_map.label(camera).area(), camera, covers)
       expect camera.scale >= 0.5 * frame.whole_mountain(meadow.sites()).scale

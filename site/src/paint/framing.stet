@@ -3,6 +3,7 @@ import ../rules/meadow { Meadow }
 import ../rules/spot { Point }
 import ./area { Area }
 import ./camera { Camera, Frame }
+import ./family_map
 import ./looks
 import ./zones
 
@@ -31,6 +32,19 @@ pub fn for_reading(frame: Frame, meadow: Meadow) -> Camera {
 // move goes a little to the right, and to the left only to stay on the screen.
 fn away_from_labels(needed: Area, room: Area, frame: Frame) -> F64 {
   min((room.right - needed.right).clamp(0.0, 60.0), frame.width - needed.right)
+}
+
+// Shows the whole mountain, with room for a blossom at each of these sites, and for the label.
+pub fn for_map(frame: Frame, sites: [Point]) -> Camera {
+  corners = corners_of(sites)
+  uncovered(
+    frame.whole_mountain(sites),
+    (needed, room) => needed.slide_into(room).x,
+    camera => {
+      plants = on_screen(camera, corners).grown(family_map.blossom_reach(camera.scale))
+      [plants, family_map.label(camera).area()]
+    },
+  )
 }
 
 // The usual view, if the frame shows all of its marks. Otherwise it's pulled back until they fit

@@ -66,6 +66,31 @@ test "whatever the game, the window and the buttons' size, reading hides nothing
   }
 }
 
+test "whatever the game, the window and the buttons' size, the whole map hides nothing" (
+  number: MountainNumber,
+  tilt: Tilt,
+  years: Years,
+  width: Width,
+  height: Height,
+  growth: Growth,
+) {
+  set_time_limit(180s)
+  sites = players.wander(number, tilt, years).replay().meadow.sites()
+  for (across, down) in [(F64(width), F64(height)), (F64(width + 347), 195.0)] {
+    wide = 145.0 + 2.0 * F64(growth)
+    close = box(across - 8.0 - wide, 8.0, wide, 40.0 + F64(growth))
+    zoom = box(across - 116.0, down - 44.0, 112.0, 40.0)
+    frame = Frame { width: across, height: down, covers: [close, zoom] }
+    camera = for_map(frame, sites)
+    blossom = 27.6 * camera.scale.sqrt()
+    for site in sites {
+      expect is_clear(Area.around(camera.to_screen(site), blossom, blossom), frame)
+    }
+
+    expect is_clear(family_map.label(camera).area(), frame)
+  }
+}
+
 test "the reading view moves only if something is in the way, and then no more than it must" {
   meadow = players.uphill_until(16, 32, :light, 100).replay().meadow
   points = meadow.extent() + meadow.sleeping.map(seed => seed.spot.point())
