@@ -1,6 +1,6 @@
 import json
 import test_tabs { BrowserTab, css, wait }
-import ./playing { load, open_device, open_saved }
+import ./playing { load, open_device, open_saved, windows }
 import ./rules/players
 
 with test_tabs
@@ -35,4 +35,79 @@ test "a second Enter on Try again leaves a dead meadow's map alone" {
   tab.click("Cancel")
   expect tab.is_visible("Autumn of year 18, on mountain 9999")
   expect tab.is_visible("The last seed has died") and tab.count(css(".forebears li")) > 1
+}
+
+const presses = ["enter", "shift+enter", "space"]
+
+test "however the keys that open the dialog are repeated or held, the game is kept" {
+  set_time_limit(180s)
+  saved = players.uphill_until(18, 9999, :light, 40)
+  (tab, button) = (open_saved(saved), each("New meadow", "Try again"))
+  for first in presses {
+    for second in presses {
+      tab.press_in(button, first)
+      for key in [second, "enter", second] { tab.press(key) }
+      expect tab.stored(:local, "journal") == json.encode(saved)
+      tab.click("Cancel")
+    }
+  }
+
+  tab.focus(button)
+  tab.key_down("enter")
+  for _ in 0..5 { tab.key_repeat("enter") }
+  tab.key_up("enter")
+  expect tab.stored(:local, "journal") == json.encode(saved) and tab.is_visible("Plant")
+}
+
+test "a double click keeps the game, even where Plant opens under the pointer" {
+  set_time_limit(180s)
+  (tab, saved) = (open_device(false), players.uphill_until(18, 9999, :light, 40))
+  load(tab, saved)
+  var overlaps = 0
+  for (width, height) in windows {
+    tab.resize(width, height)
+    for name in ["Try again", "New meadow"] {
+      tab.click(name)
+      (button, plant) = (tab.bounding_box(name), tab.bounding_box("Plant"))
+      tab.click("Cancel")
+      if not button.overlaps(plant) { continue }
+      overlaps += 1
+      tab.point_at(
+        name,
+        middle_of_both(button.x, button.width, plant.x, plant.width) - button.x,
+        middle_of_both(button.y, button.height, plant.y, plant.height) - button.y,
+      )
+      tab.double_click(name)
+      expect tab.stored(:local, "journal") == json.encode(saved)
+      tab.click("Cancel")
+    }
+  }
+
+  expect overlaps > 0
+}
+
+fn middle_of_both(start: F64, size: F64, other_start: F64, other_size: F64) -> F64 {
+  (max(start, other_start) + min(start + size, other_start + other_size)) / 2.0
+}
+
+test "Plant plants however it's pressed, and so does Enter after typing the same number" {
+  set_time_limit(120s)
+  tab = open_device(true)
+  for way in ["click", "double click", "tap", "enter", "space", "type"] {
+    load(tab, players.uphill_until(3, 5, :light, 100))
+    tab.click("New meadow")
+    match way {
+      "click" => tab.click("Plant")
+      "double click" => tab.double_click("Plant")
+      "tap" => tab.tap("Plant")
+      "type" => {
+        tab.type("Mountain number", "5")
+        tab.press("enter")
+      }
+      else => tab.press_in("Plant", way)
+    }
+
+    expect tab.stored(:local, "journal") == `{"mountain":5,"moves":[]}`
+    expect not tab.is_visible("Plant")
+  }
 }
