@@ -111,3 +111,17 @@ test "Plant plants however it's pressed, and so does Enter after typing the same
     expect not tab.is_visible("Plant")
   }
 }
+
+test "a number that was typed and then left doesn't let a later second Enter plant" {
+  set_time_limit(120s)
+  saved = players.uphill_until(3, 1, :light, 100)
+  tab = open_saved(saved)
+  for is_reloaded in [false, true] {
+    tab.click("New meadow")
+    tab.type("Mountain number", "7")
+    if is_reloaded { tab.reload() } else { tab.press("escape") }
+    press_enter_twice(tab, "New meadow")
+    expect tab.stored(:local, "journal") == json.encode(saved)
+    tab.click("Cancel")
+  }
+}
