@@ -134,6 +134,14 @@ def check(browser):
     click(browser, "Map")
     wait_until(lambda: shows(browser, whole_map), "the map has its land")
 
+    # Whatever is on show, every canvas comes back as it was, however often it's lost.
+    for buttons in [[], ["Close the map", "How to play"]]:
+        for label in buttons:
+            click(browser, label)
+        before = picture(browser)
+        reset_graphics(browser)
+        wait_until(lambda: shows(browser, before), f"every canvas comes back, after {buttons}")
+
 
 def main():
     # However Chromium behaves, this ends.
