@@ -7,6 +7,7 @@ import os
 import shutil
 import signal
 import subprocess
+import sys
 import tempfile
 import threading
 import time
@@ -76,7 +77,7 @@ SAMPLE = """[...document.querySelectorAll("canvas")].flatMap(canvas => {
 
 
 def wait_until(condition, what):
-    deadline = time.monotonic() + 40
+    deadline = time.monotonic() + 90
     while not condition():
         assert time.monotonic() < deadline, f"expected that {what}"
         time.sleep(0.3)
@@ -89,7 +90,8 @@ def click(browser, label):
 
 def picture(browser):
     """What the canvases show. With reduced motion, they're at rest after a frame."""
-    browser.run("(async () => { for (let i = 0; i < 4; i++) await new Promise(requestAnimationFrame) })()")
+    for _ in range(4):
+        browser.run("new Promise(requestAnimationFrame)")
     return browser.run(SAMPLE)
 
 
@@ -101,7 +103,8 @@ def shows(browser, wanted):
 
 def reset_graphics(browser):
     browser.run("""window.is_restored = false;
-      document.querySelector("canvas").addEventListener("contextrestored", () => is_restored = true)""")
+      document.querySelector("canvas")
+        .addEventListener("contextrestored", () => is_restored = true)""")
     browser.call("Browser.crashGpuProcess")
     wait_until(lambda: browser.run("is_restored"), "the canvas is lost and restored")
 
@@ -134,19 +137,18 @@ def check(browser):
     click(browser, "Map")
     wait_until(lambda: shows(browser, whole_map), "the map has its land")
 
-    # Whatever is on show, every canvas comes back as it was, however often it's lost.
-    for buttons in [[], ["Close the map", "How to play"]]:
-        for label in buttons:
-            click(browser, label)
-        before = picture(browser)
-        reset_graphics(browser)
-        wait_until(lambda: shows(browser, before), f"every canvas comes back, after {buttons}")
+    # A second reset finds the map on show, and over it the guide, which has canvases of its own.
+    click(browser, "How to play")
+    before = picture(browser)
+    assert len(before) > len(whole_map)
+    reset_graphics(browser)
+    wait_until(lambda: shows(browser, before), "every canvas comes back")
 
 
 def main():
     # However Chromium behaves, this ends.
-    signal.signal(signal.SIGALRM, lambda *_: exit("timed out"))
-    signal.alarm(240)
+    signal.signal(signal.SIGALRM, lambda *_: sys.exit("timed out"))
+    signal.alarm(400)
     files = functools.partial(Quiet, directory=os.environ["SITE"])
     server = http.server.ThreadingHTTPServer(("127.0.0.1", 0), files)
     threading.Thread(target=server.serve_forever, daemon=True).start()

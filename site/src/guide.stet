@@ -26,6 +26,12 @@ table meaning(look: Look) -> (Str, Str) {
 
 fn food_range(kind: Kind) -> Text { "{kind.least_food} to {kind.most_food}" }
 
+// A graphics reset leaves the canvas blank.
+fn keep_painted(canvas: HTMLCanvasElement, look: Look) {
+  paint_look(canvas, look)
+  canvas.on_contextrestored(_ => paint_look(canvas, look))
+}
+
 fn paint_look(canvas: HTMLCanvasElement, look: Look) {
   brush = Brush { pen: canvas.get_context("2d") else return }
   frame = Frame { width: F64(canvas.width), height: F64(canvas.height) }
@@ -67,7 +73,7 @@ pub view Guide(on.close) {
             width="72"
             height="72"
             aria-hidden="true"
-            on.mount={paint_look(element, look)}
+            on.mount={keep_painted(element, look)}
           ></canvas>
           <b>{meaning(look).0}</b>
           <small>{meaning(look).1}</small>

@@ -25,6 +25,9 @@ pub const control_gap = 4.0
 var lens: Camera? = none
 var pointers = gestures.Pointers.new()
 
+// Whether a graphics reset has wiped the backdrop since the latest frame.
+var is_wiped = false
+
 pub view Stage() {
   <div class="stage">
     // Each mountain gets a canvas of its own, which begins by painting the land.
@@ -127,6 +130,7 @@ fn tap(x: F64, y: F64) {
 fn animate(canvas: HTMLCanvasElement) {
   pen = canvas.get_context("2d") else return
   var behind = Backdrop(game.now.mountain)
+  for kept in behind.canvases() { kept.on_contextrestored(_ => @is_wiped = true) }
   @lens = none
   @pointers = gestures.Pointers.new()
   var last_frame = await Window.next_frame()
@@ -146,6 +150,8 @@ fn animate(canvas: HTMLCanvasElement) {
       (1.0 - (-3.0 * elapsed).exp(), time / 1000.0)
     }
 
+    if @is_wiped { behind.forget() }
+    @is_wiped = false
     game.advance(elapsed)
     scene.creep(share)
     scene.draw(brush, glide(frame_of(canvas), share), edit behind, seconds)

@@ -15,14 +15,26 @@ pub type Backdrop {
   mountain: Mountain,
   ground: HTMLCanvasElement,
   sheet: HTMLCanvasElement,
+
+  // This is none while neither canvas can be relied on.
   painted: Setting? = none,
 }
 
 pub fn Backdrop.new(mountain: Mountain) -> Backdrop {
-  Backdrop { mountain, ground: land.paint(mountain), sheet: document.create_element("canvas") }
+  Backdrop {
+    mountain,
+    ground: document.create_element("canvas"),
+    sheet: document.create_element("canvas"),
+  }
 }
 
+// A graphics reset leaves each of these blank. When one of them is restored, call `forget`.
+pub fn Backdrop.canvases(self) -> List<HTMLCanvasElement> { [@ground, @sheet] }
+
+pub fn Backdrop.forget(edit self) { @painted = none }
+
 pub fn Backdrop.draw(edit self, brush: Brush, setting: Setting) {
+  if @painted is none { land.paint(@ground, @mountain) }
   if @painted != setting { @paint(setting) }
   brush.wipe(setting.camera.frame)
   brush.pen.reset_transform()

@@ -1,4 +1,5 @@
-// The mountain itself. It never changes, so it's painted once and then copied to each frame.
+// The mountain itself. It never changes, so it's painted on a canvas that's then copied to each
+// frame.
 import browser
 import random
 import ../rules/mountain { Mountain, deep_soil, half_width, peak, thin_soil, valley_floor }
@@ -14,12 +15,11 @@ const span = Point(2.0 * half_width, top - valley_floor)
 // The soil is sampled this many meters apart.
 const cell = 6
 
-pub fn paint(mountain: Mountain) -> HTMLCanvasElement {
+pub fn paint(picture: HTMLCanvasElement, mountain: Mountain) {
   size = span.times(pixels_a_meter).spot()
-  picture = document.create_element("canvas")
   picture.width = size.x
   picture.height = size.y
-  brush = Brush { pen: picture.get_context("2d") else return picture }
+  brush = Brush { pen: picture.get_context("2d") else return }
   frame = Frame { width: F64(size.x), height: F64(size.y) }
   brush.look_through(Camera {
     frame,
@@ -36,7 +36,6 @@ pub fn paint(mountain: Mountain) -> HTMLCanvasElement {
   paint_flanks(brush, mountain)
   scenery.paint_shade(brush, mountain.trees)
   scenery.paint_tarn(brush, mountain.tarn)
-  picture
 }
 
 pub fn draw(brush: Brush, camera: Camera, picture: HTMLCanvasElement) {
