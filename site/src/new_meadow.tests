@@ -1,6 +1,6 @@
 import json
 import test_tabs { BrowserTab, css, wait }
-import ./playing { load, open_device, open_saved, windows }
+import ./playing { is_whole_button_in_view, load, open_device, open_saved, windows }
 import ./rules/players
 
 with test_tabs
@@ -123,5 +123,23 @@ test "a number that was typed and then left doesn't let a later second Enter pla
     press_enter_twice(tab, "New meadow")
     expect tab.stored(:local, "journal") == json.encode(saved)
     tab.click("Cancel")
+  }
+}
+
+fn scroll_to_the_end(tab: BrowserTab) { tab.scroll_by(css(".notebook"), 0.0, 2000.0) }
+
+test "on a phone, a new meadow begins with the burst button in view, even after one in year 1" {
+  set_time_limit(240s)
+  tab = open_device(each(false, true))
+  for (width, height) in [(360, 640), (390, 700), (667, 375), (844, 390)] {
+    tab.resize(width, height)
+    load(tab, players.uphill_until(15, 1, :light, 100))
+    for _ in 0..2 {
+      scroll_to_the_end(tab)
+      expect not is_whole_button_in_view(tab)
+      for step in ["New meadow", "Plant"] { tab.click(step) }
+      wait(500ms)
+      expect tab.is_visible("Autumn of year 1, on mountain 1") and is_whole_button_in_view(tab)
+    }
   }
 }
