@@ -1,6 +1,7 @@
 import json
 import test_tabs { BrowserTab, css, wait }
 import ./playing { is_whole_button_in_view, load, open_device, open_saved, windows }
+import ./rules/journal { Journal }
 import ./rules/players
 
 with test_tabs
@@ -140,6 +141,40 @@ test "on a phone, a new meadow begins with the burst button in view, even after 
       for step in ["New meadow", "Plant"] { tab.click(step) }
       wait(500ms)
       expect tab.is_visible("Autumn of year 1, on mountain 1") and is_whole_button_in_view(tab)
+    }
+  }
+}
+
+test "whatever was on show, and whichever tab plants it, a new meadow begins ready to burst" {
+  set_time_limit(240s)
+  tab = open_device(each(false, true))
+  tab.resize(320, 568)
+
+  // Each has a mountain, a year, and a button to press first.
+  scenes = [
+    (1, 1, "Map"),
+    (1, 1, "Burst the seed head"),
+    (1, 3, "Map"),
+    (1, 3, "Read seeds"),
+    (9999, 18, "Replay the climb"),
+  ]
+  for (number, year, button) in scenes {
+    for is_elsewhere in [false, true] {
+      // Another tab that plants just what's saved already has changed nothing.
+      if is_elsewhere and (year, button) == (1, "Map") { continue }
+      load(tab, players.uphill_until(year, number, :light, 40))
+      tab.click(button)
+      scroll_to_the_end(tab)
+      if is_elsewhere {
+        load(tab, Journal { mountain: number })
+      } else {
+        tab.click(if year == 18 { "Try again" } else { "New meadow" })
+        tab.click("Plant")
+      }
+
+      wait(500ms)
+      expect tab.is_visible("Autumn of year 1, on mountain {number}")
+      expect tab.is_visible("Burst the seed head") and is_whole_button_in_view(tab)
     }
   }
 }
