@@ -54,6 +54,7 @@ The forecast must never lie. Whatever is thrown, a sleeper sprouts next spring j
 - A seed rolls for three seconds at most, and then lies where it is. No roll on a real mountain is known to come near that.
 - A flower's color is its parent's, slightly changed.
 - "New meadow" and "Try again" replace the game only when "Plant" is pressed, or Enter after a number has been typed or drawn by "Surprise me". The dialog opens with the old number selected, so typing replaces it.
+- A new meadow begins with the map closed and the notebook scrolled to its top, even if another tab planted it.
 - After a graphics reset, every canvas is painted again by itself.
 - All of a browser's tabs share one game. A burst in a tab that has missed another's moves is dropped, and that tab catches up.
 

@@ -12,10 +12,18 @@ import ./words
 var is_planting = false
 var is_reading = false
 
+// On a phone, "New meadow" is at the far end of the notebook from the burst button.
+task turn_back_the_notebook {
+  restart on game.beginnings
+
+  await next_draw()
+  Window.scroll("notebook", 0, 0)
+}
+
 view Page() {
   <main class="game light" on.keydown={keys.press(event)}>
     <Stage/>
-    <div class="notebook">
+    <div id="notebook" class="notebook">
       <header>
         <h1>"A Meadow Walks Uphill"</h1>
         <p class="date">"Autumn of year {game.now.year}, on mountain {game.now.mountain.number}"</p>

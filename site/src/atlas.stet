@@ -28,7 +28,7 @@ fn best_flower(ids: [Int], chosen: Int?) -> Int {
 }
 
 task follow_the_game {
-  restart on game.now.year, game.now.mountain.number
+  restart on game.now.year, game.now.mountain.number, game.beginnings
 
   close()
   if @is_final {

@@ -17,6 +17,10 @@ live saved = storage.slot("journal", Journal {}, on.outside_change: resume())
 var history = Journal {}
 pub var now = Meadow(1)
 
+// How many meadows have begun, here or in another tab. A new one can have the same mountain and
+// year as the one that it replaces, so only this shows that it's new.
+pub var beginnings = 0
+
 // The plant whose head is being aimed. There's none when nothing is in flower.
 pub var head: Int? = 0
 pub var throw = first_throw
@@ -52,6 +56,7 @@ pub fn start(number: MountainNumber) {
 fn load(record: Journal) {
   replay = record.replay()
   @history = replay.journal
+  if @history.moves.is_empty() { @beginnings += 1 }
   @year_not_reached = if @history == record { none } else { record.moves.size + 1 }
   @throw = @history.moves.filter_map(move => move?.throw).last() else first_throw
   enter_autumn(replay.meadow, replay.last_turn)
