@@ -156,6 +156,18 @@ test "the wind's badge is clear of the labels, the hint and the map's button in 
   }
 }
 
+test "the longest wind's badge is clear of the buttons in any window, with touch or without" {
+  set_time_limit(180s)
+  tab = open_device(each(false, true))
+  load(tab, players.uphill_until(5, 1, :light, 100))
+  expect tab.texts(css(".wind")) == ["Wind 1 m/s down and right"]
+  for (width, height) in windows {
+    tab.resize(width, height)
+    badge = tab.bounding_box(css(".wind"))
+    expect not tab.bounding_boxes(css(".stage button")).any(button => button.overlaps(badge))
+  }
+}
+
 test "on a phone that's on its side, the badge stays clear of the labels all the way up" {
   set_time_limit(180s)
   (tab, moves) = (open_game(), Player.careful.record(1).moves)
