@@ -167,6 +167,11 @@
   .notebook section, .go, .kinds { order: -1; }
 }
 
+/* On a narrow slope, the longest wind has to fit beside "Map". */
+@media (max-width: 374px) {
+  .wind { gap: 5px; padding-right: 9px; font-size: 12px; }
+}
+
 /* A phone that's on its side */
 @media (min-width: 540px) and (max-width: 720px) and (max-height: 600px) {
   /* The slope is so low that "too cold" reaches the top left corner. */
