@@ -160,7 +160,7 @@
   .notebook h1 { font-size: 1.1rem; }
   .hint { inset: auto 0 0; width: auto; padding: 0; border-radius: 0; font-size: 12px; line-height: 18px; }
   .sliders { grid-template-columns: 1fr 1fr; gap: 16px; }
-  .seed-card { padding-block: 4px; }
+  .seed-card { padding-block: 4px; line-height: 1.35; }
 
   /* What a turn needs comes first, so that it takes no scrolling. */
   .notebook :is(header, .alert) { order: -2; }

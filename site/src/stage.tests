@@ -101,7 +101,10 @@ test "the burst button is in view in a window of any size" {
 test "the burst button and the whole of the longest card are in view together" {
   set_time_limit(180s)
   tab = open_device(each(false, true))
-  load(tab, players.uphill_until(2, 1, :light, 100))
+
+  // Above 1,000 m, a card's title can take two lines.
+  (year, number) = each((2, 1), (18, 3))
+  load(tab, players.uphill_until(year, number, :light, 100))
   for (width, height) in windows {
     tab.resize(width, height)
     tab.click("Read seeds")
