@@ -60,9 +60,10 @@ fn uncovered(
   rooms = frame.rooms().sorted_by(room => room.left - room.right)
   for step in 0..80 {
     wider = Camera { ..usual, scale: usual.scale * 0.97.pow(F64(step)) }
+    needed = space_for(marks(wider))
     for room in rooms {
       // A label rises and falls with its curved line, so the slide across has to come first.
-      across = wider.slid(Point(sideways(space_for(marks(wider)), room), 0.0))
+      across = wider.slid(Point(sideways(needed, room), 0.0))
       camera = across.slid(Point(0.0, space_for(marks(across)).slide_into(room).y))
       if frame.shows(marks(camera)) { return camera }
     }
