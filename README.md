@@ -102,13 +102,16 @@ These are only tested:
 - What the report says became of each thrown seed, and the order of the sleepers' counts.
 - That a careful player wins mountains 1 to 6, and a careless one, who throws at 40%, loses them. A search that was run once, and isn't among the tests, found a way to win each of the 9,999.
 - That the map has room for every plant, in a window of any shape.
-- That the burst button is in view, with or without a card, the hint is clear of the label under it, and the wind's badge is clear of the first year's labels, in nine sizes of window. On a phone that's on its side, the badge is at the bottom right.
+- That no button or badge covers a sleeper, the ring or a label while reading, or a plant or the label of the whole map. That's tried with the real buttons in ten sizes of window, with touch and without, in every year of fourteen games, and with generated games, windows and buttons. The labels themselves are drawn over the seeds, and can hide some.
+- That the burst button is in view, with or without a card, the hint is clear of the label under it, and the wind's badge is clear of the buttons and of the first year's labels, in those ten windows. On a phone that's on its side, the badge is at the bottom right.
+- That a repeated or held key, or a double click, doesn't replace a game, and that a new meadow begins with the burst button in view.
+- That the slope, the map and the guide's legend come back after a graphics reset. test/graphics_reset.py restarts Chromium's graphics process to see, and needs Python.
 - What the page shows and does, including which move it plays and saves, which spot the outlook is for, each sleeper's look and card, that the notebook agrees with the cards, that reading leaves the aim alone, which year it asks the map for, and which flowers and lines it then draws. The tests read its words, and sample the canvas's pixels, in Chromium.
 
 As a save is read, its mountain number, tilts and bursts are checked to be in range. A save that can't be read opens as a new game, and one with a refused move opens at the year of that move. Either way, the page warns that playing on will replace it. Other damage, such as a changed tilt or a misspelled field, can open as a different game with no warning.
 
 ## The code
 
-In site/src, rules/ knows nothing of the page, and paint/ draws what it's given. rules/forecast.stet works out the seeds' chances and verdicts, and rules/promises.stet proves them against the game itself. game.stet, atlas.stet and reading.stet hold the state of the game, the map and the seed that's being read, scene.stet puts a frame together, and the rest are the views, their words and the keys.
+In site/src, rules/ knows nothing of the page, and paint/ draws what it's given. rules/forecast.stet works out the seeds' chances and verdicts, and rules/promises.stet proves them against the game itself. paint/framing.stet fits the reading view and the map round the buttons, which stage.stet measures. game.stet, atlas.stet and reading.stet hold the state of the game, the map and the seed that's being read, scene.stet puts a frame together, and the rest are the views, their words and the keys.
 
 It uses Stet's look, icons, dialog, shortcuts, gestures and zoom buttons. It leaves out the `Zoomable` frame, because the map shares its canvas and camera with the game, where a drag has to aim. It leaves out extra/data_table, because a flower's line is a list whose order is its meaning, and the sleepers' counts are a dozen short phrases at most. It leaves out tooltips and floating panels for a seed's card, which would hide the seeds beside it on a phone, and list_keys, because the arrows move over the slope in two directions.
