@@ -19,6 +19,8 @@ Click a flower to choose it, drag to set its tilt and burst, choose 24 light see
 - The sliders may change the throw while a seed is being read. Only clicks and drags on the slope, and its arrow keys, don't.
 - The game keeps its difficulty. The tests' "careless" player throws light seeds straight uphill at 40%. The same throw at 100% wins 172 of mountains 1 to 200.
 - A phone is any window from 320 by 568 upright, or from 667 by 375 on its side, with touch or without. In a smaller window, a card may push the burst button out of view.
+- On a small phone, the reading view may pull back a long way.
+- Outside reading and the map, the buttons may lie over the slope.
 
 ## Reading the sleeping seeds
 
