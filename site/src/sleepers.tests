@@ -1,7 +1,6 @@
 import test_tabs { BrowserTab, css, wait }
 import ./paint/camera { Camera }
 import ./playing { burst, close_up, color_at, is_near, load, open_game, open_saved }
-import ./rules/autumn { Aim }
 import ./rules/flight { Throw }
 import ./rules/players
 import ./rules/spot { Point }
@@ -74,7 +73,7 @@ test "each sleeper has the look of its prospect, and keeps it while the next see
   // The camera cuts to take in where the new seeds will land.
   var after = copy meadow
   throw = Throw { kind: :light, tilt: 180, burst: 40 }
-  turn = after.pass_year(meadow.highest_flower().map(head => Aim { head, throw }))
+  turn = after.pass_year(players.from_highest(meadow, throw))
   landings = turn.flights.map(flight => flight.seed.spot.point())
   wider = playing.frame.close_up(meadow.extent() + landings, meadow.weather(3))
   tab.set_reduced_motion(true)

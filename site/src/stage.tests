@@ -184,7 +184,7 @@ test "on a phone that's on its side, the badge stays clear of the labels all the
 
 test "no flower or seed is drawn over a label" {
   set_time_limit(180s)
-  saved = Player.careful.record_until(50, 3)
+  saved = Player.careful.record(3, until_year: 50)
   (tab, meadow) = (open_saved(saved), saved.replay().meadow)
   camera = close_up(meadow)
   things = meadow.extent() + meadow.sleeping.map(seed => seed.spot.point())

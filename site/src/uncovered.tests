@@ -28,7 +28,7 @@ fn many_meadows() -> List<Meadow> {
   var dice = random.new(1), meadows = List<Meadow>()
   tilts = [0, 0, 0, 0, -15, 15, -35, 35, -60, 60, -90, 90, 180]
   games = tilts.map(tilt => players.wander(dice.between(1, 9999), tilt, 22))
-  for game in games + [Player.careful.record_until(26, 1)] {
+  for game in games + [Player.careful.record(1, until_year: 26)] {
     var meadow = Meadow(game.mountain)
     for move in game.moves {
       _ = meadow.pass_year(move)

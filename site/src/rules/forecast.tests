@@ -1,7 +1,6 @@
-import ./autumn { Aim }
 import ./flight { Burst, Throw }
 import ./mountain { MountainNumber }
-import ./players
+import ./players { Choices }
 
 // The ticket's games, in which every throw is straight uphill from the highest flower.
 fn autumn_of(year: Int, number: Int, kind: Kind, burst: Burst) -> Meadow {
@@ -47,21 +46,17 @@ expect counts_in(12, 9999, :light, 40) == [
   (:no_chance(:room), 6),
 ]
 
-// Each year's choice is a flower, by its place among that year's, and a throw.
-type Choices = List<(u8, Throw)> where it.size <= 25
-
 test "in any game, each seed sprouts as every forecast of it allowed" (
   number: MountainNumber,
   choices: Choices,
 ) {
   set_time_limit(120s)
   var now = Meadow(number), foreseen = Map<Seed, List<Prospect>>()
-  for (place, throw) in choices {
+  for choice in choices {
     if not now.has_living_seed() { break }
     prospects = of_sleepers(now)
     for i, seed in now.sleeping { foreseen.get_or_insert(seed, []).push(prospects[i]) }
-    ripe = now.flowers()
-    turn = now.pass_year(ripe.get(Int(place) % max(ripe.size, 1)).map(head => Aim { head, throw }))
+    turn = now.pass_year(players.chosen_move(now, choice))
     for i, prospect in prospects {
       has_sprouted = turn.fates[i] is :blooms | :crowded_out
       expect has_sprouted == (prospect == :chance(now.year))
@@ -93,7 +88,7 @@ test "while a head is ripe, the throw decides whether the best fed of the sleepe
   (tilt, fate) = each((-30, spring.Fate.crowded_out), (0, spring.Fate.blooms))
   var after = copy now
   throw = Throw { kind: :heavy, tilt, burst: 50 }
-  turn = after.pass_year(now.highest_flower().map(head => Aim { head, throw }))
+  turn = after.pass_year(players.from_highest(now, throw))
   expect turn.fates[place] == fate
 }
 
@@ -113,10 +108,10 @@ test "in any game, each verdict comes true, and only a new seed can stop one tha
 ) {
   set_time_limit(120s)
   var now = Meadow(number)
-  for (place, throw) in choices {
+  for choice in choices {
     if not now.has_living_seed() { break }
-    (foretold, ripe) = (verdicts_of(now), now.flowers())
-    turn = now.pass_year(ripe.get(Int(place) % max(ripe.size, 1)).map(head => Aim { head, throw }))
+    foretold = verdicts_of(now)
+    turn = now.pass_year(players.chosen_move(now, choice))
     for i, verdict in foretold {
       (seed, fate) = (turn.seeds[i], turn.fates[i])
       is_outfed = List.filled_by(turn.flights.size, n => foretold.size + n).any(new => {
@@ -141,18 +136,17 @@ test "in any game, a throw's outcomes are what the next autumn holds of that hea
 ) {
   set_time_limit(120s)
   var now = Meadow(number)
-  for (place, throw) in choices {
-    ripe = now.flowers()
-    head = ripe.get(Int(place) % max(ripe.size, 1)) else break
-    turn = now.pass_year(Aim { head, throw })
-    thrown = turn.seeds.filter(seed => seed.parent == head and seed.fell == now.year - 1)
+  for choice in choices {
+    aim = players.chosen_move(now, choice) else break
+    turn = now.pass_year(aim)
+    thrown = turn.seeds.filter(seed => seed.parent == aim.head and seed.fell == now.year - 1)
     prospects = of_sleepers(now)
     bloomed = now.plants.count(plant => plant.seed is some(seed) and thrown.has(seed))
     asleep = List.filled_by(prospects.size, i => i).filter(i => thrown.has(now.sleeping[i]))
     hopeful = asleep.count(i => prospects[i] is :chance(_))
     lost = thrown.count(seed => now.mountain.ground(seed.spot) is :water | :beyond)
-    crowded_out = throw.kind.count - bloomed - asleep.size - lost
-    found = outcomes(now, turn, head)
+    crowded_out = aim.throw.kind.count - bloomed - asleep.size - lost
+    found = outcomes(now, turn, aim.head)
     expect Outcome.all.map(outcome => found.count(other => other == outcome))
       == [bloomed, crowded_out, hopeful, asleep.size - hopeful, lost]
   }
@@ -172,7 +166,7 @@ test "whenever nothing is in flower, the year and the number that are given come
     throw = Throw { kind: Kind.all[number % 2], tilt: 0, burst: 100 }
     while now.has_living_seed() and now.year < 30 {
       if now.flowers().is_empty() { promises.push(of_waiting(now) else panic("no promise")) }
-      _ = now.pass_year(now.highest_flower().map(head => Aim { head, throw }))
+      _ = now.pass_year(players.from_highest(now, throw))
       if not now.flowers().is_empty() {
         expect promises.all(promise => promise == :next_bloom(now.year, now.flowers().size))
         blooms += promises.size

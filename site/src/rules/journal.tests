@@ -1,5 +1,5 @@
 import ./flight { Throw }
-import ./players { Player }
+import ./players { Choices, Player }
 import ./saves
 
 test "a saved game comes back as the same meadow" {
@@ -8,9 +8,6 @@ test "a saved game comes back as the same meadow" {
   expect json.decode<Journal>(saved).replay().meadow == player.play(3)
 }
 
-// Each year's choice is a flower, by its place among that year's, and a throw.
-type Choices = List<(u8, Throw)> where it.size <= 25
-
 // The claims only cover calls that return, so this is also where a panic would show.
 test "any game on any mountain can be played, saved and played again" (
   number: MountainNumber,
@@ -18,10 +15,9 @@ test "any game on any mountain can be played, saved and played again" (
 ) {
   set_time_limit(120s)
   var meadow = Meadow(number), journal = Journal { mountain: number }, last_turn = Turn {}
-  for (place, throw) in choices {
+  for choice in choices {
     if not meadow.has_living_seed() { break }
-    ripe = meadow.flowers()
-    move = ripe.get(Int(place) % max(ripe.size, 1)).map(head => Aim { head, throw })
+    move = players.chosen_move(meadow, choice)
     last_turn = meadow.pass_year(move)
     journal.moves.push(move)
   }

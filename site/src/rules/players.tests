@@ -15,20 +15,54 @@ pub fn Player.choose(self, meadow: Meadow) -> Aim? {
   throw = match self {
     :contrary => Throw { kind: :heavy, tilt: 180, burst: 100 }
     :careless => Throw { kind: :light, tilt: 0, burst: 40 }
-    :careful => try throws().max_by(throw => promise(meadow, head, throw))
+    :careful => try throws().max_by(throw => ring_score(meadow, head, throw))
   }
 
   Aim { head, throw }
 }
 
-pub fn Player.play(self, number: Int) -> Meadow { @play_out(number).0 }
-pub fn Player.record(self, number: Int) -> Journal { @play_out(number).1 }
+pub fn Player.play(self, number: Int) -> Meadow {
+  play_while(number, is_undecided, meadow => @choose(meadow)).0
+}
 
-// Plays until the meadow arrives or dies out, or for thirty years.
-fn Player.play_out(self, number: Int) -> (Meadow, Journal) {
+// With `until_year`, it plays on to that year's autumn, even past the summit.
+pub fn Player.record(self, number: Int, until_year: Int = 1) -> Journal {
+  play_while(number, now => is_undecided(now) or now.year < until_year, now => @choose(now)).1
+}
+
+// A player stops when the meadow arrives or dies out, or after thirty years.
+fn is_undecided(meadow: Meadow) -> Bool {
+  meadow.has_living_seed() and meadow.arrival() is none and meadow.year < 30
+}
+
+// A game in which each throw is a full one at this tilt, from the flower that's farthest that way.
+pub fn wander(number: Int, tilt: Tilt, years: Int) -> Journal {
+  throw = Throw { kind: :light, tilt, burst: 100 }
+  play_while(
+    number,
+    meadow => meadow.has_living_seed() and meadow.year <= years,
+    meadow => {
+      head = meadow.flowers().max_by(id => meadow.plants[id].spot().point().dot(throw.carry()))
+      head.map(id => Aim { head: id, throw })
+    },
+  ).1
+}
+
+// The game up to this year's autumn, if every throw is straight uphill from the highest flower.
+pub fn uphill_until(year: Int, number: Int, kind: Kind, burst: Burst) -> Journal {
+  throw = Throw { kind, tilt: 0, burst }
+  play_while(number, meadow => meadow.year < year, meadow => from_highest(meadow, throw)).1
+}
+
+// Plays a new meadow, and records each move.
+fn play_while(
+  number: Int,
+  goes_on: fn(Meadow) -> Bool,
+  choose: fn(Meadow) -> Aim?,
+) -> (Meadow, Journal) {
   var meadow = Meadow(number), journal = Journal { mountain: number }
-  while meadow.has_living_seed() and meadow.arrival() is none and meadow.year < 30 {
-    move = @choose(meadow)
+  while goes_on(meadow) {
+    move = choose(meadow)
     _ = meadow.pass_year(move)
     journal.moves.push(move)
   }
@@ -36,43 +70,19 @@ fn Player.play_out(self, number: Int) -> (Meadow, Journal) {
   (meadow, journal)
 }
 
-// Plays on to this year's autumn, even past the summit.
-pub fn Player.record_until(self, year: Int, number: Int) -> Journal {
-  var (meadow, journal) = @play_out(number)
-  while meadow.year < year {
-    move = @choose(meadow)
-    _ = meadow.pass_year(move)
-    journal.moves.push(move)
-  }
-
-  journal
+// Throws from the head that the page offers, or waits if nothing is in flower.
+pub fn from_highest(meadow: Meadow, throw: Throw) -> Aim? {
+  meadow.highest_flower().map(head => Aim { head, throw })
 }
 
-// A game in which each throw is a full one at this tilt, from the flower that's farthest that way.
-pub fn wander(number: Int, tilt: Tilt, years: Int) -> Journal {
-  var meadow = Meadow(number), journal = Journal { mountain: number }
-  throw = Throw { kind: :light, tilt, burst: 100 }
-  while meadow.has_living_seed() and meadow.year <= years {
-    head = meadow.flowers().max_by(id => meadow.plants[id].spot().point().dot(throw.carry()))
-    move = head.map(id => Aim { head: id, throw })
-    _ = meadow.pass_year(move)
-    journal.moves.push(move)
-  }
+// A generated game. Each year's choice is a flower, by its place among that year's, and a throw.
+pub type Choices = List<(u8, Throw)> where it.size <= 25
 
-  journal
-}
-
-// The game up to this year's autumn, if every throw is straight uphill from the highest flower.
-pub fn uphill_until(year: Int, number: Int, kind: Kind, burst: Burst) -> Journal {
-  var meadow = Meadow(number), journal = Journal { mountain: number }
-  throw = Throw { kind, tilt: 0, burst }
-  while meadow.year < year {
-    move = meadow.highest_flower().map(head => Aim { head, throw })
-    _ = meadow.pass_year(move)
-    journal.moves.push(move)
-  }
-
-  journal
+// The move that a choice stands for. It's a wait if nothing is in flower.
+pub fn chosen_move(meadow: Meadow, choice: (u8, Throw)) -> Aim? {
+  (place, throw) = choice
+  ripe = meadow.flowers()
+  ripe.get(Int(place) % max(ripe.size, 1)).map(head => Aim { head, throw })
 }
 
 fn throws() -> List<Throw> {
@@ -87,7 +97,7 @@ fn throws() -> List<Throw> {
 }
 
 // Scores the places in the ring where a seed could sprout next spring. Higher is much better.
-fn promise(meadow: Meadow, head: Int, throw: Throw) -> Int {
+fn ring_score(meadow: Meadow, head: Int, throw: Throw) -> Int {
   ring = throw.landing(meadow.plants[head].spot().point(), meadow.weather(meadow.year).wind)
   next = meadow.weather(meadow.year + 1)
   var score = 0
