@@ -1,7 +1,7 @@
 import test_tabs { css, wait }
 import ./playing { burst, click_at, close_up, color_at, is_near, load, open_game, opening, settle }
 import ./rules/meadow { Meadow }
-import ./rules/players
+import ./rules/players { Uphill }
 import ./rules/spot { Point }
 
 with test_tabs
@@ -77,10 +77,10 @@ test "the report begins with the aimed head's seeds, and says the same after a r
   tab.reload()
   expect tab.texts(css(".report")) == report
 
-  load(tab, players.uphill_until(2, 1, :heavy, 100))
+  load(tab, Uphill { mountain: 1, year: 2, kind: :heavy }.journal())
   expect tab.texts(css(".throw"))
     == ["Of your 6 seeds: 4 bloomed, 1 got crowded out, 1 sleeps with a chance."]
-  load(tab, players.uphill_until(2, 1, :heavy, 10))
+  load(tab, Uphill { mountain: 1, year: 2, kind: :heavy, burst: 10 }.journal())
   expect tab.texts(css(".throw"))
     == ["Of your 6 seeds: 1 bloomed, 3 got crowded out, 2 sleep with no chance."]
 }
@@ -88,10 +88,10 @@ test "the report begins with the aimed head's seeds, and says the same after a r
 test "the throw's line leaves out other heads' seeds, and is gone after a year with no throw" {
   set_time_limit(120s)
   tab = open_game()
-  load(tab, players.uphill_until(11, 9999, :light, 40))
+  load(tab, Uphill { mountain: 9999, year: 11, burst: 40 }.journal())
   burst(tab)
   expect tab.texts(css(".throw")) == ["Of your 24 seeds: 1 sleeps with no chance, 23 were lost."]
-  load(tab, players.uphill_until(14, 9999, :light, 40))
+  load(tab, Uphill { mountain: 9999, year: 14, burst: 40 }.journal())
   expect tab.count(css(".throw")) == 1
   tab.click("Wait for spring")
   tab.click("Skip ahead")

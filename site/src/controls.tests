@@ -3,7 +3,7 @@ import ./playing {
   burst, click_at, close_up, color_at, is_near, load, open_game, opening, point_at, settle,
 }
 import ./rules/meadow { Meadow }
-import ./rules/players
+import ./rules/players { Uphill }
 
 with test_tabs
 
@@ -54,9 +54,9 @@ test "the outlook gives the chance of a seed of the chosen kind, or says why it 
   expect tab.texts(css(".outlook b")) == ["A seed would sprout next spring."]
   tab.type("Burst", "10")
   expect tab.texts(css(".outlook b")) == ["A seed would have no chance: no room."]
-  load(tab, players.uphill_until(3, 3, :light, 100))
+  load(tab, Uphill { mountain: 3, year: 3 }.journal())
   expect tab.texts(css(".outlook b")) == ["A seed would have its chance in year 8."]
-  load(tab, players.uphill_until(11, 9999, :light, 40))
+  load(tab, Uphill { mountain: 9999, year: 11, burst: 40 }.journal())
   expect tab.texts(css(".outlook b")) == ["A seed would be lost, off dry land."]
 }
 
@@ -83,7 +83,7 @@ test "the highest flower is offered, and a click or the arrows pick another" {
 test "a doomed meadow says when its last seed dies, and still waits for each spring" {
   set_time_limit(120s)
   tab = open_game()
-  load(tab, players.uphill_until(14, 9999, :light, 40))
+  load(tab, Uphill { mountain: 9999, year: 14, burst: 40 }.journal())
   expect tab.texts(css(".census dd"))[..2] == ["0", "246"]
   expect tab.texts(css(".counts dt")) == ["Asleep with none"]
   for year in 14..18 {
@@ -99,7 +99,7 @@ test "a doomed meadow says when its last seed dies, and still waits for each spr
 test "a meadow that will wake says when, and does" {
   set_time_limit(120s)
   tab = open_game()
-  load(tab, players.uphill_until(15, 53, :light, 100))
+  load(tab, Uphill { mountain: 53, year: 15 }.journal())
   expect tab.texts(css(".census dd"))[..2] == ["0", "180"]
   expect tab.texts(css(".counts .hopeful dd")) == ["2 in year 17"]
   for _ in 0..2 {
@@ -115,7 +115,7 @@ test "a meadow that will wake says how many flowers will bloom, and just that ma
   set_time_limit(120s)
   tab = open_game()
   for (number, year, waits, flowers) in [(32, 8, 1, 7), (88, 10, 1, 5), (270, 16, 2, 3)] {
-    load(tab, players.uphill_until(year, number, :light, 100))
+    load(tab, Uphill { mountain: number, year }.journal())
     for _ in 0..waits {
       expect tab.texts(css(".waiting"))
         == ["Nothing is in flower. Next, {flowers} flowers will bloom in year {year + waits}."]

@@ -2,7 +2,7 @@ import json
 import test_tabs { BrowserTab, css, wait }
 import ./playing { is_whole_button_in_view, load, open_device, open_saved, windows }
 import ./rules/journal { Journal }
-import ./rules/players
+import ./rules/players { Uphill }
 
 with test_tabs
 
@@ -14,7 +14,7 @@ fn press_enter_twice(tab: BrowserTab, button: Str) {
 
 test "a second Enter on New meadow leaves the game alone, but Enter after a number plants" {
   set_time_limit(120s)
-  saved = players.uphill_until(15, 1, :light, 100)
+  saved = Uphill { mountain: 1, year: 15 }.journal()
   tab = open_saved(saved)
   press_enter_twice(tab, "New meadow")
   expect tab.stored(:local, "journal") == json.encode(saved)
@@ -29,7 +29,7 @@ test "a second Enter on New meadow leaves the game alone, but Enter after a numb
 
 test "a second Enter on Try again leaves a dead meadow's map alone" {
   set_time_limit(120s)
-  saved = players.uphill_until(18, 9999, :light, 40)
+  saved = Uphill { mountain: 9999, year: 18, burst: 40 }.journal()
   tab = open_saved(saved)
   press_enter_twice(tab, "Try again")
   expect tab.stored(:local, "journal") == json.encode(saved)
@@ -42,7 +42,7 @@ const presses = ["enter", "shift+enter", "space"]
 
 test "however the keys that open the dialog are repeated or held, the game is kept" {
   set_time_limit(180s)
-  saved = players.uphill_until(18, 9999, :light, 40)
+  saved = Uphill { mountain: 9999, year: 18, burst: 40 }.journal()
   (tab, button) = (open_saved(saved), each("New meadow", "Try again"))
   for first in presses {
     for second in presses {
@@ -62,7 +62,7 @@ test "however the keys that open the dialog are repeated or held, the game is ke
 
 test "a double click keeps the game, even where Plant opens under the pointer" {
   set_time_limit(180s)
-  (tab, saved) = (open_device(false), players.uphill_until(18, 9999, :light, 40))
+  (tab, saved) = (open_device(false), Uphill { mountain: 9999, year: 18, burst: 40 }.journal())
   load(tab, saved)
   var overlaps = 0
   for (width, height) in windows {
@@ -95,7 +95,7 @@ test "Plant plants however it's pressed, and so does Enter after typing the same
   set_time_limit(120s)
   tab = open_device(true)
   for way in ["click", "double click", "tap", "enter", "space", "type"] {
-    load(tab, players.uphill_until(3, 5, :light, 100))
+    load(tab, Uphill { mountain: 5, year: 3 }.journal())
     tab.click("New meadow")
     match way {
       "click" => tab.click("Plant")
@@ -115,7 +115,7 @@ test "Plant plants however it's pressed, and so does Enter after typing the same
 
 test "a number that was typed and then left doesn't let a later second Enter plant" {
   set_time_limit(120s)
-  saved = players.uphill_until(3, 1, :light, 100)
+  saved = Uphill { mountain: 1, year: 3 }.journal()
   tab = open_saved(saved)
   for is_reloaded in [false, true] {
     tab.click("New meadow")
@@ -134,7 +134,7 @@ test "on a phone, a new meadow begins with the burst button in view, even after 
   tab = open_device(each(false, true))
   for (width, height) in [(360, 640), (390, 700), (667, 375), (844, 390)] {
     tab.resize(width, height)
-    load(tab, players.uphill_until(15, 1, :light, 100))
+    load(tab, Uphill { mountain: 1, year: 15 }.journal())
     for _ in 0..2 {
       scroll_to_the_end(tab)
       expect not is_whole_button_in_view(tab)
@@ -162,7 +162,7 @@ test "whatever was on show, and whichever tab plants it, a new meadow begins rea
     for is_elsewhere in [false, true] {
       // Another tab that plants just what's saved already has changed nothing.
       if is_elsewhere and (year, button) == (1, "Map") { continue }
-      load(tab, players.uphill_until(year, number, :light, 40))
+      load(tab, Uphill { mountain: number, year, burst: 40 }.journal())
       tab.click(button)
       scroll_to_the_end(tab)
       if is_elsewhere {

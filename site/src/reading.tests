@@ -6,7 +6,7 @@ import ./playing {
   settle,
 }
 import ./rules/meadow { Meadow }
-import ./rules/players
+import ./rules/players { Uphill }
 import ./rules/forecast
 
 with test_tabs
@@ -24,7 +24,7 @@ fn reading_view(tab: BrowserTab, meadow: Meadow) -> Camera {
 
 test "a sleeper tells its kind, height, years and chance, and leaves the aim as it was" {
   set_time_limit(120s)
-  saved = players.uphill_until(2, 1, :heavy, 100)
+  saved = Uphill { mountain: 1, year: 2, kind: :heavy }.journal()
   (tab, meadow) = (open_saved(saved), saved.replay().meadow)
   tab.click("Next flower")
   before = aim(tab)
@@ -53,9 +53,9 @@ test "a sleeper tells its kind, height, years and chance, and leaves the aim as 
   settle()
   click_at(tab, close_up(meadow), Point(0.0, 110.0))
   expect aim(tab)[0] == "Seed head at 100 m"
-  load(tab, players.uphill_until(2, 1, :light, 100))
+  load(tab, Uphill { mountain: 1, year: 2 }.journal())
   settle()
-  sown = players.uphill_until(2, 1, :light, 100).replay().meadow
+  sown = Uphill { mountain: 1, year: 2 }.meadow()
   westmost = sown.sleeping.min_by(seed => seed.spot.x) else panic("no seed")
   click_at(tab, close_up(sown), westmost.spot.point())
   expect aim(tab)[2].ends_with("° left") and card(tab) == []
@@ -63,7 +63,7 @@ test "a sleeper tells its kind, height, years and chance, and leaves the aim as 
 
 test "a click or a finger chooses the sleeper that it's on, even one far below the flowers" {
   set_time_limit(180s)
-  saved = players.uphill_until(12, 9999, :light, 40)
+  saved = Uphill { mountain: 9999, year: 12, burst: 40 }.journal()
   (tab, meadow) = (open_saved(saved), saved.replay().meadow)
   tab.set_reduced_motion(true)
   before = aim(tab)
@@ -96,7 +96,7 @@ test "a click or a finger chooses the sleeper that it's on, even one far below t
 
 test "the card's buttons reach every sleeper" {
   set_time_limit(120s)
-  tab = open_saved(players.uphill_until(2, 1, :light, 100))
+  tab = open_saved(Uphill { mountain: 1, year: 2 }.journal())
   tab.click("Read seeds")
   first = card(tab)
   var verdicts = List<Text>()
@@ -118,7 +118,7 @@ test "the card's buttons reach every sleeper" {
 
 test "the keys go through every sleeper, across and upward, and leave the aim as it was" {
   set_time_limit(120s)
-  saved = players.uphill_until(2, 1, :light, 100)
+  saved = Uphill { mountain: 1, year: 2 }.journal()
   (tab, seeds) = (open_saved(saved), saved.replay().meadow.sleeping)
   before = aim(tab)
   tab.press("r")
@@ -148,9 +148,9 @@ test "the keys go through every sleeper, across and upward, and leave the aim as
 
 test "a burst, the map or another tab's move ends the reading" {
   set_time_limit(120s)
-  tab = open_saved(players.uphill_until(2, 1, :light, 100))
+  tab = open_saved(Uphill { mountain: 1, year: 2 }.journal())
   tab.click("Read seeds")
-  load(tab, players.uphill_until(2, 1, :heavy, 10))
+  load(tab, Uphill { mountain: 1, year: 2, kind: :heavy, burst: 10 }.journal())
   expect card(tab) == []
   tab.click("Read seeds")
   expect card(tab)[2] == "It has no chance: no room."
@@ -159,26 +159,25 @@ test "a burst, the map or another tab's move ends the reading" {
   tab.click("Read seeds")
   burst(tab)
   expect card(tab) == [] and tab.is_visible("Read seeds")
-  load(tab, players.uphill_until(1, 1, :light, 100))
+  load(tab, Uphill { mountain: 1, year: 1 }.journal())
   expect not tab.is_visible("Read seeds")
 }
 
 test "when nothing is in flower, a click on a sleeper reads it at once" {
   set_time_limit(120s)
-  saved = players.uphill_until(15, 53, :light, 100)
+  saved = Uphill { mountain: 53, year: 15 }.journal()
   (tab, meadow) = (open_saved(saved), saved.replay().meadow)
   place = forecast.of_sleepers(meadow).find(:chance(17)) else panic("no chance")
   click_at(tab, close_up(meadow), meadow.sleeping[place].spot.point())
   expect card(tab)[2] == "Its chance is in year 17."
 }
 
-// Opens the game of full light throws in this year, and clicks each sleeper at these heights.
-// Returns what their cards say of chance and food.
-fn read_at(tab: BrowserTab, number: Int, year: Int, heights: [Int]) -> List<Text> {
-  saved = players.uphill_until(year, number, :light, 100)
-  meadow = saved.replay().meadow
+// Opens the game, and clicks each sleeper at these heights. Returns what their cards say of chance
+// and food.
+fn read_at(tab: BrowserTab, game: Uphill, heights: [Int]) -> List<Text> {
+  meadow = game.meadow()
   tab.set_reduced_motion(true)
-  load(tab, saved)
+  load(tab, game.journal())
   tab.click("Read seeds")
   wait(1s)
   heights.flat_map(height => {
@@ -191,7 +190,7 @@ fn read_at(tab: BrowserTab, number: Int, year: Int, heights: [Int]) -> List<Text
 
 test "every card gives the food, and only one whose chance is next spring gives a verdict" {
   set_time_limit(120s)
-  expect read_at(open_game(), 1, 2, [256, 287, 333]) == [
+  expect read_at(open_game(), Uphill { mountain: 1, year: 2 }, [256, 287, 333]) == [
     "Its chance is next spring, in year 3. Its stored food is 3. It will be crowded out.",
     "Its chance is in year 4. Its stored food is 3.",
     "It has no chance: poor soil. Its stored food is 1.",
@@ -201,9 +200,9 @@ test "every card gives the food, and only one whose chance is next spring gives 
 test "when nothing is in flower, a card says for certain whether its seed will bloom" {
   set_time_limit(120s)
   tab = open_game()
-  expect read_at(tab, 32, 8, [489])
+  expect read_at(tab, Uphill { mountain: 32, year: 8 }, [489])
     == ["Its chance is next spring, in year 9. Its stored food is 1. It will bloom."]
-  expect read_at(tab, 88, 10, [613, 609]) == [
+  expect read_at(tab, Uphill { mountain: 88, year: 10 }, [613, 609]) == [
     "Its chance is next spring, in year 11. Its stored food is 4. It will bloom.",
     "Its chance is next spring, in year 11. Its stored food is 3. It will be crowded out.",
   ]
@@ -212,18 +211,18 @@ test "when nothing is in flower, a card says for certain whether its seed will b
     "Its chance is next spring, in year 11. Its stored food is 1. It will be crowded out.",
     "Its chance is next spring, in year 11. Its stored food is 2. It will bloom.",
   ]
-  expect read_at(tab, 190, 10, [591]).sorted() == pair
+  expect read_at(tab, Uphill { mountain: 190, year: 10 }, [591]).sorted() == pair
   tab.reload()
   tab.set_frame_rate(2)
-  expect read_at(tab, 190, 10, [591]).sorted() == pair
+  expect read_at(tab, Uphill { mountain: 190, year: 10 }, [591]).sorted() == pair
 }
 
 test "of two that are equally fed, neither has a verdict until the autumn before its chance" {
   set_time_limit(120s)
   tab = open_game()
-  expect read_at(tab, 270, 16, [1001, 1000])
+  expect read_at(tab, Uphill { mountain: 270, year: 16 }, [1001, 1000])
     == List.filled(2, "Its chance is in year 18. Its stored food is 4.")
-  expect read_at(tab, 270, 17, [1001, 1000]) == [
+  expect read_at(tab, Uphill { mountain: 270, year: 17 }, [1001, 1000]) == [
     "Its chance is next spring, in year 18. Its stored food is 4. It will bloom.",
     "Its chance is next spring, in year 18. Its stored food is 4. It will be crowded out.",
   ]
@@ -231,7 +230,7 @@ test "of two that are equally fed, neither has a verdict until the autumn before
 
 test "the notebook's verdicts are those on the cards" {
   set_time_limit(120s)
-  tab = open_saved(players.uphill_until(2, 224, :heavy, 100))
+  tab = open_saved(Uphill { mountain: 224, year: 2, kind: :heavy }.journal())
   tab.click("Read seeds")
   var said = List<Text>()
   expect tab.texts(css(".census dd"))[1] == "6"

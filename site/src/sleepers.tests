@@ -2,7 +2,7 @@ import test_tabs { BrowserTab, css, wait }
 import ./paint/camera { Camera }
 import ./playing { burst, close_up, color_at, is_near, load, open_game, open_saved }
 import ./rules/flight { Throw }
-import ./rules/players
+import ./rules/players { Uphill }
 import ./rules/spot { Point }
 
 with test_tabs
@@ -20,12 +20,12 @@ test "the notebook counts the sleepers by the year of their chance, and the rest
     "Asleep with none", "3 poor soil", "3 shade",
   ]
 
-  load(tab, players.uphill_until(4, 3, :light, 100))
+  load(tab, Uphill { mountain: 3, year: 4 }.journal())
   expect tab.texts(css(".census dd"))[1] == "70"
   expect tab.texts(css(".counts dd"))
     == ["4 in year 6", "1 in year 8", "37 poor soil", "23 shade", "3 too cold", "2 too warm"]
 
-  load(tab, players.uphill_until(12, 9999, :light, 40))
+  load(tab, Uphill { mountain: 9999, year: 12, burst: 40 }.journal())
   expect tab.texts(css(".census dd"))[1] == "237"
   expect tab.texts(css(".counts :is(dt, dd)"))
     == ["Asleep with none", "63 poor soil", "8 shade", "160 too warm", "6 no room"]
@@ -34,14 +34,14 @@ test "the notebook counts the sleepers by the year of their chance, and the rest
 test "beside next spring's count is how many will bloom and be crowded out, without zeros" {
   set_time_limit(120s)
   (tab, hopeful) = (open_game(), css(".hopeful dd"))
-  load(tab, players.uphill_until(8, 32, :light, 100))
+  load(tab, Uphill { mountain: 32, year: 8 }.journal())
   expect tab.texts(hopeful)
     == ["8 in year 9", "(7 will bloom, 1 will be crowded out)", "11 in year 10"]
-  load(tab, players.uphill_until(10, 88, :light, 100))
+  load(tab, Uphill { mountain: 88, year: 10 }.journal())
   expect tab.texts(hopeful)[..2] == ["13 in year 11", "(5 will bloom, 8 will be crowded out)"]
-  load(tab, players.uphill_until(16, 53, :light, 100))
+  load(tab, Uphill { mountain: 53, year: 16 }.journal())
   expect tab.texts(hopeful) == ["2 in year 17", "(2 will bloom)"]
-  load(tab, players.uphill_until(10, 190, :light, 100))
+  load(tab, Uphill { mountain: 190, year: 10 }.journal())
   expect tab.texts(hopeful)[..2] == ["6 in year 11", "(4 will bloom, 2 will be crowded out)"]
   tab.reload()
   expect tab.texts(hopeful)[..2] == ["6 in year 11", "(4 will bloom, 2 will be crowded out)"]
@@ -49,7 +49,7 @@ test "beside next spring's count is how many will bloom and be crowded out, with
 
 test "each sleeper has the look of its prospect, and keeps it while the next seeds fly" {
   set_time_limit(120s)
-  saved = players.uphill_until(2, 1, :light, 100)
+  saved = Uphill { mountain: 1, year: 2 }.journal()
   (tab, meadow) = (open_saved(saved), saved.replay().meadow)
   tab.type("Tilt", "180")
   tab.type("Burst", "40")

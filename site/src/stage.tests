@@ -7,7 +7,7 @@ import ./playing {
 import ./rules/journal { Journal }
 import ./rules/meadow { Meadow }
 import ./rules/mountain { Ground, Mountain }
-import ./rules/players { Player }
+import ./rules/players { Player, Uphill }
 
 with test_tabs
 
@@ -88,7 +88,7 @@ test "on a phone, a finger aims and the button is in view" {
 
 test "the burst button is in view in a window of any size" {
   set_time_limit(180s)
-  tab = open_saved(players.uphill_until(4, 3, :light, 100))
+  tab = open_saved(Uphill { mountain: 3, year: 4 }.journal())
   for (width, height) in windows {
     tab.resize(width, height)
     button = tab.bounding_box("Burst the seed head")
@@ -103,8 +103,8 @@ test "the burst button and the whole of the longest card are in view together" {
   tab = open_device(each(false, true))
 
   // Above 1,000 m, a card's title can take two lines.
-  (year, number) = each((2, 1), (18, 3))
-  load(tab, players.uphill_until(year, number, :light, 100))
+  game = each(Uphill { mountain: 1, year: 2 }, Uphill { mountain: 3, year: 18 })
+  load(tab, game.journal())
   for (width, height) in windows {
     tab.resize(width, height)
     tab.click("Read seeds")
@@ -162,7 +162,7 @@ test "the wind's badge is clear of the labels, the hint and the map's button in 
 test "the longest wind's badge is clear of the buttons in any window, with touch or without" {
   set_time_limit(180s)
   tab = open_device(each(false, true))
-  load(tab, players.uphill_until(5, 1, :light, 100))
+  load(tab, Uphill { mountain: 1, year: 5 }.journal())
   expect tab.texts(css(".wind")) == ["Wind 1 m/s down and right"]
   for (width, height) in windows {
     tab.resize(width, height)

@@ -11,16 +11,14 @@ import ./playing {
   windows,
 }
 import ./rules/meadow { Meadow }
-import ./rules/players { Player }
+import ./rules/players { Player, Uphill }
 import ./rules/spot { Point }
 
 with test_tabs
 
-// Opens the game of full light throws in this year.
-fn play_until(tab: BrowserTab, year: Int, number: Int) -> Meadow {
-  saved = players.uphill_until(year, number, :light, 100)
-  load(tab, saved)
-  saved.replay().meadow
+fn load_meadow(tab: BrowserTab, game: Uphill) -> Meadow {
+  load(tab, game.journal())
+  game.meadow()
 }
 
 // Every autumn of games that climb, stray to either side, go downhill or stay past the summit.
@@ -66,7 +64,7 @@ test "on a phone, the highest sleepers can be seen and tapped while reading" {
   has_touch = each(false, true)
   tab = open_device(has_touch)
   tab.resize(360, 640)
-  meadow = play_until(tab, 16, 32)
+  meadow = load_meadow(tab, Uphill { mountain: 32, year: 16 })
   tab.click("Read seeds")
   wait(1s)
   camera = framing.for_reading(frame_of(tab), meadow)
@@ -91,7 +89,7 @@ test "on a phone, the sleepers, the ring, the labels and the burst button show w
   games = [(88, 10, 360, 640), (3, 16, 360, 640), (3, 18, 360, 640), (53, 16, 320, 568)]
   for (number, year, width, height) in games {
     tab.resize(width, height)
-    meadow = play_until(tab, year, number)
+    meadow = load_meadow(tab, Uphill { mountain: number, year })
     tab.click("Read seeds")
     camera = framing.for_reading(frame_of(tab), meadow)
     expect hidden_sleepers(meadow, camera, controls(tab)) == 0 and is_whole_button_in_view(tab)
@@ -107,7 +105,7 @@ test "in any game and window, reading shows every sleeper and both lines' labels
   (tab, meadows) = (open_device(each(false, true)), many_meadows())
 
   // This year's wind has the longest name.
-  _ = play_until(tab, 5, 1)
+  load(tab, Uphill { mountain: 1, year: 5 }.journal())
   tab.click("Read seeds")
   expect tab.has_text(css(".wind"), "down and right")
   for (width, height) in windows {
@@ -142,7 +140,7 @@ test "on a phone, the final map's flowers and its label can be seen, and a flowe
   tab = open_device(has_touch)
   for (number, width, height, count) in [(53, 320, 568, 29), (190, 360, 640, 44)] {
     tab.resize(width, height)
-    meadow = play_until(tab, 20, number)
+    meadow = load_meadow(tab, Uphill { mountain: number, year: 20 })
     wait(6s)
     camera = framing.for_map(frame_of(tab), meadow.sites())
     expect meadow.extent().size == count

@@ -1,6 +1,6 @@
 import ../rules/flight { Tilt }
 import ../rules/mountain { MountainNumber }
-import ../rules/players
+import ../rules/players { Uphill }
 
 type Width = Int where 320 <= it <= 1400
 type Height = Int where 295 <= it <= 1100
@@ -92,7 +92,7 @@ test "whatever the game, the window and the buttons' size, the whole map hides n
 }
 
 test "the reading view moves only if something is in the way, and then no more than it must" {
-  meadow = players.uphill_until(16, 32, :light, 100).replay().meadow
+  meadow = Uphill { mountain: 32, year: 16 }.meadow()
   points = meadow.extent() + meadow.sleeping.map(seed => seed.spot.point())
   for (width, height, least) in [(940.0, 800.0, 1.0), (360.0, 333.0, 0.6)] {
     frame = Frame { width, height, covers: [box(width - 160.0, 0.0, 160.0, 110.0)] }

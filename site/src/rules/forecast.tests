@@ -1,47 +1,42 @@
-import ./flight { Burst, Throw }
+import ./flight { Throw }
 import ./mountain { MountainNumber }
-import ./players { Choices }
+import ./players { Choices, Uphill }
 
-// The ticket's games, in which every throw is straight uphill from the highest flower.
-fn autumn_of(year: Int, number: Int, kind: Kind, burst: Burst) -> Meadow {
-  players.uphill_until(year, number, kind, burst).replay().meadow
-}
-
-fn outlook_in(year: Int, number: Int, kind: Kind, burst: Burst) -> Prospect {
-  now = autumn_of(year, number, kind, burst)
+fn outlook_in(game: Uphill) -> Prospect {
+  now = game.meadow()
   root = now.sites()[now.highest_flower() else panic("no flower")]
-  ring = Throw { kind, tilt: 0, burst }.landing(root, now.weather(year).wind)
-  of_spot(now, kind, ring.center.spot())
+  ring = game.throw().landing(root, now.weather(now.year).wind)
+  of_spot(now, game.kind, ring.center.spot())
 }
 
-fn counts_in(year: Int, number: Int, kind: Kind, burst: Burst) -> List<(Prospect, Int)> {
-  tally(of_sleepers(autumn_of(year, number, kind, burst)))
-}
+fn counts_in(game: Uphill) -> List<(Prospect, Int)> { tally(of_sleepers(game.meadow())) }
 
-expect outlook_in(1, 1, :light, 100) == :chance(4)
-expect outlook_in(1, 1, :heavy, 100) == :chance(2)
-expect outlook_in(3, 3, :light, 100) == :chance(8)
-expect outlook_in(11, 9999, :light, 40) == :no_chance(:land)
+expect outlook_in(Uphill { mountain: 1, year: 1 }) == :chance(4)
+expect outlook_in(Uphill { mountain: 1, year: 1, kind: :heavy }) == :chance(2)
+expect outlook_in(Uphill { mountain: 3, year: 3 }) == :chance(8)
+expect outlook_in(Uphill { mountain: 9999, year: 11, burst: 40 }) == :no_chance(:land)
 
 // The first flower stands through year 3, and the spot is too warm in year 4.
-expect outlook_in(1, 1, :heavy, 10) == :no_chance(:room)
+expect outlook_in(Uphill { mountain: 1, year: 1, kind: :heavy, burst: 10 }) == :no_chance(:room)
 
-expect counts_in(1, 1, :light, 100) == []
-expect counts_in(2, 1, :heavy, 100) == [(:chance(3), 1)]
-expect counts_in(2, 1, :heavy, 10) == [(:no_chance(:room), 2)]
+expect counts_in(Uphill { mountain: 1, year: 1 }) == []
+expect counts_in(Uphill { mountain: 1, year: 2, kind: :heavy }) == [(:chance(3), 1)]
 
-expect counts_in(2, 1, :light, 100) == [
+expect counts_in(Uphill { mountain: 1, year: 2, kind: :heavy, burst: 10 })
+  == [(:no_chance(:room), 2)]
+
+expect counts_in(Uphill { mountain: 1, year: 2 }) == [
   (:chance(3), 7), (:chance(4), 6), (:chance(5), 1), (:no_chance(:soil), 3),
   (:no_chance(:light), 3),
 ]
 
-expect counts_in(4, 3, :light, 100) == [
+expect counts_in(Uphill { mountain: 3, year: 4 }) == [
   (:chance(6), 4), (:chance(8), 1),
   (:no_chance(:soil), 37), (:no_chance(:light), 23), (:no_chance(:warmth), 3),
   (:no_chance(:coolness), 2),
 ]
 
-expect counts_in(12, 9999, :light, 40) == [
+expect counts_in(Uphill { mountain: 9999, year: 12, burst: 40 }) == [
   (:no_chance(:soil), 63), (:no_chance(:light), 8), (:no_chance(:coolness), 160),
   (:no_chance(:room), 6),
 ]
@@ -69,21 +64,21 @@ test "in any game, each seed sprouts as every forecast of it allowed" (
 
 fn verdicts_of(now: Meadow) -> List<Verdict?> { verdicts(now, of_sleepers(now)) }
 
-// How many will bloom, may bloom and will be crowded out, in a game of full light throws.
-fn verdict_counts(year: Int, number: Int) -> List<Int> {
-  found = verdicts_of(autumn_of(year, number, :light, 100))
+// How many will bloom, may bloom and will be crowded out.
+fn verdict_counts(game: Uphill) -> List<Int> {
+  found = verdicts_of(game.meadow())
   Verdict.all.map(verdict => found.count(other => other == verdict))
 }
 
-expect verdict_counts(1, 1) == [0, 0, 0]
-expect verdict_counts(8, 32) == [7, 0, 1]
-expect verdict_counts(10, 190) == [4, 0, 2]
-expect verdict_counts(10, 88) == [5, 0, 8]
-expect verdict_counts(16, 270) == [0, 0, 0]
-expect verdict_counts(16, 53) == [2, 0, 0]
+expect verdict_counts(Uphill { mountain: 1, year: 1 }) == [0, 0, 0]
+expect verdict_counts(Uphill { mountain: 32, year: 8 }) == [7, 0, 1]
+expect verdict_counts(Uphill { mountain: 190, year: 10 }) == [4, 0, 2]
+expect verdict_counts(Uphill { mountain: 88, year: 10 }) == [5, 0, 8]
+expect verdict_counts(Uphill { mountain: 270, year: 16 }) == [0, 0, 0]
+expect verdict_counts(Uphill { mountain: 53, year: 16 }) == [2, 0, 0]
 
 test "while a head is ripe, the throw decides whether the best fed of the sleepers blooms" {
-  (now, place) = (autumn_of(2, 1, :light, 100), 5)
+  (now, place) = (Uphill { mountain: 1, year: 2 }.meadow(), 5)
   expect now.sleeping[place].food == 4 and verdicts_of(now)[place] == :may_bloom
   (tilt, fate) = each((-30, spring.Fate.crowded_out), (0, spring.Fate.blooms))
   var after = copy now
@@ -93,13 +88,13 @@ test "while a head is ripe, the throw decides whether the best fed of the sleepe
 }
 
 test "while a head is ripe, only a sleeper with the most food that there is will surely bloom" {
-  now = autumn_of(2, 3, :heavy, 100)
+  now = Uphill { mountain: 3, year: 2, kind: :heavy }.meadow()
   found = verdicts_of(now)
   fed = List.filled_by(found.size, i => (now.sleeping[i].food, found[i]))
   expect fed.filter(row => row.1 is not none)
     == [(7, some(:may_bloom)), (6, some(:may_bloom)), (9, some(:will_bloom))]
-  expect verdicts_of(autumn_of(2, 1, :heavy, 100)) == [some(:may_bloom)]
-  expect autumn_of(2, 1, :heavy, 100).sleeping[0].food == 8
+  expect verdicts_of(Uphill { mountain: 1, year: 2, kind: :heavy }.meadow()) == [some(:may_bloom)]
+  expect Uphill { mountain: 1, year: 2, kind: :heavy }.meadow().sleeping[0].food == 8
 }
 
 test "in any game, each verdict comes true, and only a new seed can stop one that may bloom" (
@@ -152,11 +147,11 @@ test "in any game, a throw's outcomes are what the next autumn holds of that hea
   }
 }
 
-expect of_waiting(autumn_of(14, 9999, :light, 40)) == :last_seed_dies(18)
-expect of_waiting(autumn_of(18, 9999, :light, 40)) is none
-expect of_waiting(autumn_of(15, 53, :light, 100)) == :next_bloom(17, 2)
-expect of_waiting(autumn_of(8, 32, :light, 100)) == :next_bloom(9, 7)
-expect of_waiting(autumn_of(16, 270, :light, 100)) == :next_bloom(18, 3)
+expect of_waiting(Uphill { mountain: 9999, year: 14, burst: 40 }.meadow()) == :last_seed_dies(18)
+expect of_waiting(Uphill { mountain: 9999, year: 18, burst: 40 }.meadow()) is none
+expect of_waiting(Uphill { mountain: 53, year: 15 }.meadow()) == :next_bloom(17, 2)
+expect of_waiting(Uphill { mountain: 32, year: 8 }.meadow()) == :next_bloom(9, 7)
+expect of_waiting(Uphill { mountain: 270, year: 16 }.meadow()) == :next_bloom(18, 3)
 
 test "whenever nothing is in flower, the year and the number that are given come true" {
   set_time_limit(120s)

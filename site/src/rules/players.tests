@@ -49,9 +49,14 @@ pub fn wander(number: Int, tilt: Tilt, years: Int) -> Journal {
 }
 
 // The game up to this year's autumn, if every throw is straight uphill from the highest flower.
-pub fn uphill_until(year: Int, number: Int, kind: Kind, burst: Burst) -> Journal {
-  throw = Throw { kind, tilt: 0, burst }
-  play_while(number, meadow => meadow.year < year, meadow => from_highest(meadow, throw)).1
+pub data Uphill { mountain: Int, year: Int, kind: Kind = :light, burst: Burst = 100 }
+
+pub fn Uphill.throw(self) -> Throw { Throw { kind: @kind, tilt: 0, burst: @burst } }
+pub fn Uphill.meadow(self) -> Meadow { @play().0 }
+pub fn Uphill.journal(self) -> Journal { @play().1 }
+
+fn Uphill.play(self) -> (Meadow, Journal) {
+  play_while(@mountain, meadow => meadow.year < @year, meadow => from_highest(meadow, @throw()))
 }
 
 // Plays a new meadow, and records each move.

@@ -1,10 +1,10 @@
-import ./players
+import ./players { Uphill }
 import ./flight
 
 // The proofs only cover calls that return, so this runs them on a real game.
 test "the promises hold of every sleeper of a game that's sown into the snow" {
-  moves = players.uphill_until(8, 1, :light, 100).moves
-  now = players.uphill_until(2, 1, :light, 100).replay().meadow
+  moves = Uphill { mountain: 1, year: 8 }.journal().moves
+  now = Uphill { mountain: 1, year: 2 }.meadow()
   place = each(0..20)
   expect next_spring_is_as_foreseen(now, place, moves[1])
   expect verdict_comes_true(now, place, moves[1])
@@ -12,9 +12,8 @@ test "the promises hold of every sleeper of a game that's sown into the snow" {
 }
 
 test "the promise of a wait holds, whether it ends in a bloom or in the last seed's death" {
-  saved =
-    each(players.uphill_until(15, 53, :light, 100), players.uphill_until(14, 9999, :light, 40))
-  expect waiting_ends_as_foreseen(saved.replay().meadow)
+  game = each(Uphill { mountain: 53, year: 15 }, Uphill { mountain: 9999, year: 14, burst: 40 })
+  expect waiting_ends_as_foreseen(game.meadow())
 }
 
 expect every_thrown_seed_is_reported(Meadow(1), Aim {
