@@ -1,6 +1,6 @@
 import json
 import test_tabs { BrowserTab, css, wait }
-import ./playing { is_whole_button_in_view, load, open_device, open_saved, windows }
+import ./playing { load, open_device, open_saved, shows_burst_button, windows }
 import ./rules/journal { Journal }
 import ./rules/players { Uphill }
 
@@ -137,10 +137,10 @@ test "on a phone, a new meadow begins with the burst button in view, even after 
     load(tab, Uphill { mountain: 1, year: 15 }.journal())
     for _ in 0..2 {
       scroll_to_the_end(tab)
-      expect not is_whole_button_in_view(tab)
+      expect not shows_burst_button(tab, height)
       for step in ["New meadow", "Plant"] { tab.click(step) }
       wait(500ms)
-      expect tab.is_visible("Autumn of year 1, on mountain 1") and is_whole_button_in_view(tab)
+      expect tab.is_visible("Autumn of year 1, on mountain 1") and shows_burst_button(tab, height)
     }
   }
 }
@@ -174,7 +174,7 @@ test "whatever was on show, and whichever tab plants it, a new meadow begins rea
 
       wait(500ms)
       expect tab.is_visible("Autumn of year 1, on mountain {number}")
-      expect tab.is_visible("Burst the seed head") and is_whole_button_in_view(tab)
+      expect tab.is_visible("Burst the seed head") and shows_burst_button(tab, 568)
     }
   }
 }

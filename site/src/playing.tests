@@ -1,7 +1,7 @@
 // Helpers for the page's tests. They keep a meadow of their own beside the page's, to know what
 // ought to be on the canvas, and where.
 import json
-import test_tabs { BrowserTab, TestColor, css, open_blank_tab, open_tab, wait }
+import test_tabs { BrowserTab, TestColor, css, open_blank_tab, wait }
 import ./paint/area { Area }
 import ./paint/camera { Camera, Frame }
 import ./rules/autumn { Aim }
@@ -23,30 +23,34 @@ pub const windows = [
 // What the controls are set to when the page opens.
 pub const opening = Aim { head: 0, throw: Throw { kind: :light, tilt: 0, burst: 50 } }
 
-pub fn open_game() -> BrowserTab {
-  tab = open_tab("/")
-  tab.set_frame_rate(2)
-  settle()
-  tab
-}
-
-// Touch makes the buttons larger. The camera cuts, so it's at rest after one frame.
-pub fn open_device(has_touch: Bool) -> BrowserTab {
+// Touch makes the buttons larger.
+fn open_page(has_touch: Bool = false) -> BrowserTab {
   tab = open_blank_tab()
   if has_touch { tab.add_touch_screen() }
   tab.visit("/")
   tab.set_frame_rate(2)
-  tab.set_reduced_motion(true)
+  tab
+}
+
+pub fn open_game() -> BrowserTab {
+  tab = open_page()
+  settle()
   tab
 }
 
 pub fn open_saved(saved: Journal) -> BrowserTab { open_saved_text(json.encode(saved)) }
 
 pub fn open_saved_text(saved: Str) -> BrowserTab {
-  tab = open_tab("/")
-  tab.set_frame_rate(2)
+  tab = open_page()
   tab.store(:local, "journal", saved)
   settle()
+  tab
+}
+
+// This is for tests that try many windows. The camera cuts, so it's at rest after one frame.
+pub fn open_device(has_touch: Bool) -> BrowserTab {
+  tab = open_page(has_touch: has_touch)
+  tab.set_reduced_motion(true)
   tab
 }
 
@@ -75,9 +79,11 @@ pub fn controls(tab: BrowserTab) -> List<Area> {
   })
 }
 
-pub fn is_whole_button_in_view(tab: BrowserTab) -> Bool {
+// Whether all of the button is inside the notebook, and above the bottom of the window.
+pub fn shows_burst_button(tab: BrowserTab, window_height: Int) -> Bool {
   (button, notebook) = (tab.bounding_box(css(".go")), tab.bounding_box(css(".notebook")))
-  notebook.y <= button.y and button.y + button.height <= notebook.y + notebook.height
+  bottom = min(notebook.y + notebook.height, F64(window_height))
+  notebook.y < button.y and button.y + button.height <= bottom
 }
 
 // This fails if a button is in the way.

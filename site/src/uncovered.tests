@@ -1,4 +1,5 @@
-// No button or badge hides what a player has come to look at.
+// How the reading view and the whole map move, so that no button or badge hides what a player has
+// come to look at. Where the buttons themselves lie is for layout.tests.
 import random
 import test_tabs { BrowserTab, css, wait }
 import ./paint/area { Area }
@@ -7,8 +8,7 @@ import ./paint/family_map
 import ./paint/framing
 import ./paint/zones
 import ./playing {
-  color_at, controls, frame_of, is_near, is_whole_button_in_view, load, open_device, tap_at,
-  windows,
+  color_at, controls, frame_of, is_near, load, open_device, shows_burst_button, tap_at, windows,
 }
 import ./rules/meadow { Meadow }
 import ./rules/players { Player, Uphill }
@@ -92,7 +92,7 @@ test "on a phone, the sleepers, the ring, the labels and the burst button show w
     meadow = load_meadow(tab, Uphill { mountain: number, year })
     tab.click("Read seeds")
     camera = framing.for_reading(frame_of(tab), meadow)
-    expect hidden_sleepers(meadow, camera, controls(tab)) == 0 and is_whole_button_in_view(tab)
+    expect hidden_sleepers(meadow, camera, controls(tab)) == 0 and shows_burst_button(tab, height)
 
     // In year 10, the summit is still far above the view.
     labels: List<Text> = ["↓ too warm next spring", "↑ too cold next spring", "summit"]
