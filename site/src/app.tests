@@ -99,3 +99,17 @@ test "the throw's line leaves out other heads' seeds, and is gone after a year w
   tab.reload()
   expect tab.count(css(".throw")) == 0 and tab.has_text(css(".report"), "Of 246 seeds last spring")
 }
+
+test "a first year goes as README.md's example says" {
+  set_time_limit(120s)
+  tab = open_game()
+  tab.type("Burst", "100")
+  tab.click("Burst the seed head")
+  wait(7s)
+  expect tab.is_visible("Autumn of year 2, on mountain 1")
+  expect tab.texts(css(".census dd")) == ["5", "20", "+0.13 °C"]
+  expect tab.texts(css(".report")) == [
+    "Of your 24 seeds: 4 bloomed, 14 sleep with a chance, 6 sleep with no chance. "
+      + "Of 24 seeds last spring: 4 bloomed, 20 slept. The main bar to sprouting was the cold.",
+  ]
+}

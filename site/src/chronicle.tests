@@ -1,11 +1,12 @@
 import test_tabs { BrowserTab, TestColor, becomes_true, css, wait }
 import ./paint/camera { Camera, Frame }
 import ./playing {
-  burst, click_at, color_at, is_near, open_saved, open_saved_text, point_at, settle, whole_map,
+  burst, click_at, color_at, is_near, open_game, open_saved, open_saved_text, point_at, settle,
+  whole_map,
 }
 import ./rules/lineage
 import ./rules/mountain { home }
-import ./rules/players { Player }
+import ./rules/players { Player, Uphill }
 import ./rules/journal { Journal }
 import ./rules/saves
 import ./rules/spot { Point }
@@ -179,6 +180,52 @@ test "once the traced flower has been dragged out of view, Zoom in stays on what
   tab.click("Zoom in")
   wait(500ms)
   expect is_near(color_at(tab, camera_after, home.point()), 0xfff3b8)
+}
+
+test "the first year's map has one flower, and no years to choose from" {
+  set_time_limit(120s)
+  tab = open_game()
+  tab.click("Map")
+  expect tab.texts(css(".chronicle :is(h2, p)"))
+    == ["The walk so far", "Only the first flower has bloomed.", "One line, of 1 generation"]
+  expect tab.count(css(".chronicle input")) == 0 and tab.is_disabled("Next flower")
+}
+
+test "the wheel zooms the map until it's closed, and a picture is named for its mountain" {
+  set_time_limit(120s)
+  tab = open_saved(Uphill { mountain: 7, year: 5 }.journal())
+  tab.click("Map")
+  expect tab.is_disabled("Zoom out")
+  tab.scroll_by(css("canvas"), 0.0, -100.0)
+  expect tab.is_enabled("Zoom out")
+  for step in ["Close the map", "Map"] { tab.click(step) }
+  expect tab.is_disabled("Zoom out")
+  tab.click("Save a picture")
+  expect becomes_true(5s, () => tab.downloads().map(file => file.name) == ["meadow-7.png"])
+}
+
+test "a year with nothing in flower shows the line of the last year that had flowers" {
+  set_time_limit(120s)
+  (tab, line) = (open_saved(Uphill { mountain: 53, year: 17 }.journal()), css(".forebears li > *"))
+  tab.click("Map")
+  expect tab.is_visible("One line, of 5 generations")
+  expect tab.texts(line)[..2] == ["Year 17, at 924 m", "A light seed went 325 m, and slept 3 years"]
+  tab.type("Year", "16")
+  in_year_16 = tab.texts(line)
+  expect tab.is_visible("One line, of 4 generations") and in_year_16[0] == "Year 12, at 610 m"
+  tab.type("Year", "14")
+  expect tab.texts(css(".timeline b")) == ["Year 14"] and tab.texts(line) == in_year_16
+}
+
+test "once the meadow has died out, no button or key leaves its map" {
+  set_time_limit(120s)
+  tab = open_saved(Uphill { mountain: 9999, year: 18, burst: 40 }.journal())
+  expect not tab.is_visible("Close the map")
+  for key in ["m", "b", "r", "escape"] {
+    tab.press(key)
+    expect tab.is_visible("Autumn of year 18, on mountain 9999")
+    expect tab.is_visible("The last seed has died") and tab.is_visible("Try again")
+  }
 }
 
 // Drags the map until it's centered here.

@@ -96,3 +96,14 @@ fn steer_map(tab: BrowserTab, camera: Camera, target: Point) -> Camera {
   moved = Point(F64(presses.x) * step.x, F64(presses.y) * step.y)
   Camera { ..camera, center: camera.center.plus(moved) }
 }
+
+test "a right click doesn't aim, and the arrow keys stop at the limits of tilt and burst" {
+  set_time_limit(120s)
+  tab = open_game()
+  tab.right_click(css("canvas"))
+  expect tab.texts(css(".sliders b")) == ["straight uphill", "50%"]
+  for key in List.filled(37, "left") + List.filled(11, "up") { tab.press(key) }
+  expect tab.texts(css(".sliders b")) == ["straight downhill", "100%"]
+  for key in List.filled(1, "right") + List.filled(19, "down") { tab.press(key) }
+  expect tab.texts(css(".sliders b")) == ["175° left", "10%"]
+}

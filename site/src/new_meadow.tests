@@ -38,6 +38,18 @@ test "a second Enter on Try again leaves a dead meadow's map alone" {
   expect tab.is_visible("The last seed has died") and tab.count(css(".forebears li")) > 1
 }
 
+test "Enter on Surprise me leaves the game alone, and Enter in the field plants its number" {
+  set_time_limit(120s)
+  tab = open_saved(Uphill { mountain: 1, year: 3 }.journal())
+  for step in ["New meadow", "Surprise me"] { tab.click(step) }
+  expect tab.is_focused("Surprise me")
+  tab.press("enter")
+  expect tab.is_visible("Autumn of year 3, on mountain 1")
+  number = tab.value("Mountain number")
+  tab.press_in("Mountain number", "enter")
+  expect number != "1" and tab.is_visible("Autumn of year 1, on mountain {number}")
+}
+
 const presses = ["enter", "shift+enter", "space"]
 
 test "however the keys that open the dialog are repeated or held, the game is kept" {

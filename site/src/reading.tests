@@ -61,6 +61,18 @@ test "a sleeper tells its kind, height, years and chance, and leaves the aim as 
   expect aim(tab)[2].ends_with("° left") and card(tab) == []
 }
 
+test "the sliders change the throw while a seed is being read, and leave its card open" {
+  set_time_limit(120s)
+  tab = open_saved(Uphill { mountain: 1, year: 2 }.journal())
+  tab.click("Read seeds")
+  before = card(tab)
+  expect before[0] == "A light seed at 223 m"
+  tab.type("Tilt", "30")
+  tab.type("Burst", "40")
+  expect aim(tab)[2..] == ["30° right", "40%"]
+  expect tab.is_visible("Stop reading") and card(tab) == before
+}
+
 test "a click or a finger chooses the sleeper that it's on, even one far below the flowers" {
   set_time_limit(180s)
   saved = Uphill { mountain: 9999, year: 12, burst: 40 }.journal()
