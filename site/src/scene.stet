@@ -4,7 +4,7 @@ import ./atlas
 import ./game
 import ./paint/aiming
 import ./paint/air
-import ./paint/backdrop { Backdrop, Setting }
+import ./paint/backdrop { Setting }
 import ./paint/brush { Brush }
 import ./paint/camera { Camera, Frame }
 import ./paint/family_map
@@ -35,7 +35,7 @@ pub fn best_view(frame: Frame) -> Camera {
   frame.close_up(game.now.extent() + (landings else []), game.next_spring)
 }
 
-pub fn draw(brush: Brush, camera: Camera, edit behind: Backdrop, seconds: F64) {
+pub fn draw(brush: Brush, camera: Camera, seconds: F64) {
   setting = Setting {
     camera,
     density: brush.density,
@@ -43,7 +43,7 @@ pub fn draw(brush: Brush, camera: Camera, edit behind: Backdrop, seconds: F64) {
     is_night: atlas.is_night,
   }
 
-  behind.draw(brush, setting)
+  backdrop.draw(brush, game.now.mountain, setting)
   brush.look_through(camera)
   if atlas.is_open { draw_map(brush, camera) } else { draw_play(brush, camera, seconds) }
 }

@@ -6,7 +6,6 @@ import extra/zoomable/buttons
 import ./atlas
 import ./game
 import ./paint/area { Area }
-import ./paint/backdrop { Backdrop }
 import ./paint/brush { Brush }
 import ./paint/camera { Camera, Frame, closest_scale }
 import ./paint/flowers
@@ -25,12 +24,9 @@ pub const control_gap = 4.0
 var lens: Camera? = none
 var pointers = gestures.Pointers.new()
 
-// Whether a graphics reset has wiped the backdrop since the latest frame.
-var is_wiped = false
-
 pub view Stage() {
   <div class="stage">
-    // Each mountain gets a canvas of its own, which begins by painting the land.
+    // Each mountain gets a canvas of its own, on which the camera starts afresh.
     <canvas
       key={game.now.mountain.number}
       class.reading={reading.is_open}
@@ -129,8 +125,6 @@ fn tap(x: F64, y: F64) {
 
 fn animate(canvas: HTMLCanvasElement) {
   pen = canvas.get_context("2d") else return
-  var behind = Backdrop(game.now.mountain)
-  for kept in behind.canvases() { kept.on_contextrestored(_ => @is_wiped = true) }
   @lens = none
   @pointers = gestures.Pointers.new()
   var last_frame = await Window.next_frame()
@@ -150,11 +144,9 @@ fn animate(canvas: HTMLCanvasElement) {
       (1.0 - (-3.0 * elapsed).exp(), time / 1000.0)
     }
 
-    if @is_wiped { behind.forget() }
-    @is_wiped = false
     game.advance(elapsed)
     scene.creep(share)
-    scene.draw(brush, glide(frame_of(canvas), share), edit behind, seconds)
+    scene.draw(brush, glide(frame_of(canvas), share), seconds)
   }
 }
 
