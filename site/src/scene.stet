@@ -66,7 +66,7 @@ fn draw_play(brush: Brush, camera: Camera, seconds: F64) {
 
     // The flowers fade while seeds are being read, so that they hide none.
     brush.faded(if reading.is_open { 0.35 } else { 1.0 }, () => draw_autumn(brush, seconds))
-    zones.draw_labels(brush, camera, @heat_line)
+    draw_labels(brush, camera)
     draw_marker(brush, camera)
   }
 
@@ -79,6 +79,17 @@ fn draw_autumn(brush: Brush, seconds: F64) {
   }
 
   if game.head_root is some(root) { aiming.draw(brush, root, game.throw, game.weather.wind) }
+}
+
+fn draw_labels(brush: Brush, camera: Camera) {
+  labels = if reading.is_open {
+    framing.reading_labels(camera, @heat_line)
+  } else {
+    zones.labels(camera, @heat_line)
+  }
+
+  brush.look_at_screen()
+  for label in labels { brush.tag(label) }
 }
 
 // Only the mark of what's being read or aimed at goes over the labels.

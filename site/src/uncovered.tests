@@ -6,7 +6,6 @@ import ./paint/area { Area }
 import ./paint/camera { Camera, Frame }
 import ./paint/family_map
 import ./paint/framing
-import ./paint/zones
 import ./playing {
   color_at, controls, frame_of, is_near, load, open_device, shows_burst_button, tap_at, windows,
 }
@@ -55,7 +54,7 @@ fn hidden_sleepers(meadow: Meadow, camera: Camera, covers: [Area]) -> Int {
 }
 
 fn clear_labels(meadow: Meadow, camera: Camera, covers: [Area]) -> List<Text> {
-  labels = zones.labels(camera, F64(meadow.weather(meadow.year + 1).heat_line()))
+  labels = framing.reading_labels(camera, F64(meadow.weather(meadow.year + 1).heat_line()))
   labels.filter(label => is_clear(label.area(), camera, covers)).map(label => label.text)
 }
 
@@ -119,7 +118,7 @@ test "in any game and window, reading shows every sleeper and both lines' labels
       expect camera.scale >= 0.5 * framing.for_reading(Frame { ..frame, covers: [] }, meadow).scale
 
       // The summit's label may be out of view, but never under anything.
-      labels = zones.labels(camera, F64(meadow.weather(meadow.year + 1).heat_line()))
+      labels = framing.reading_labels(camera, F64(meadow.weather(meadow.year + 1).heat_line()))
       expect labels[..2].all(label => is_clear(label.area(), camera, covers))
       expect not labels.any(label => covers.any(cover => cover.overlaps(label.area())))
     }

@@ -2,6 +2,7 @@
 import ../rules/meadow { Meadow }
 import ../rules/spot { Point }
 import ./area { Area }
+import ./brush { Label }
 import ./camera { Camera, Frame }
 import ./family_map
 import ./looks
@@ -14,8 +15,7 @@ pub fn for_reading(frame: Frame, meadow: Meadow) -> Camera {
   (usual, heat_line) = (frame.close_up(points, spring), F64(spring.heat_line()))
   corners = corners_of(points)
 
-  // For most of the climb the summit is far out of view, and it can stay there.
-  has_summit = frame.area().overlaps(zones.summit_label(usual, heat_line).area())
+  has_summit = makes_room_for_summit(usual, heat_line)
   uncovered(
     usual,
     (needed, room) => away_from_labels(needed, room, frame),
@@ -26,6 +26,21 @@ pub fn for_reading(frame: Frame, meadow: Meadow) -> Camera {
       labels.map(label => label.area()) + [seeds]
     },
   )
+}
+
+// For most of the climb the summit is far out of view, and it can stay there. So the reading view
+// makes room for its label only if the usual view has some of that already.
+fn makes_room_for_summit(usual: Camera, heat_line: F64) -> Bool {
+  usual.frame.area().overlaps(zones.summit_label(usual, heat_line).area())
+}
+
+// A view that made no room for the summit's label may still bring it to an edge, or under a button.
+// So while seeds are read, it's left out unless all of it can be seen.
+pub fn reading_labels(camera: Camera, heat_line: F64) -> List<Label> {
+  var labels = zones.line_labels(camera, heat_line)
+  summit = zones.summit_label(camera, heat_line)
+  if camera.frame.shows([summit.area()]) { labels.push(summit) }
+  labels
 }
 
 // The labels keep to the left of the screen and are drawn over the seeds, so a view that has to

@@ -61,7 +61,7 @@ test "whatever the game, the window and the buttons' size, reading hides nothing
       expect is_clear(Area.around(camera.to_screen(seed.spot.point()), ring, ring), frame)
     }
 
-    labels = zones.labels(camera, F64(spring.heat_line()))
+    labels = reading_labels(camera, F64(spring.heat_line()))
     expect labels.size >= 2 and labels.all(label => is_clear(label.area(), frame))
   }
 }

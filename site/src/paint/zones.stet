@@ -37,18 +37,8 @@ pub fn draw_snow(brush: Brush, heat_line: F64, outline: [Point]) {
   brush.pen.restore()
 }
 
-pub fn draw_labels(brush: Brush, camera: Camera, heat_line: F64) {
-  brush.look_at_screen()
-  for label in labels(camera, heat_line) { brush.tag(label) }
-}
-
-// The summit may lie beyond what a view was chosen to show. Among buttons, its label is left out
-// unless all of it can be seen.
 pub fn labels(camera: Camera, heat_line: F64) -> List<Label> {
-  var shown = line_labels(camera, heat_line)
-  summit = summit_label(camera, heat_line)
-  if camera.frame.covers.is_empty() or camera.frame.shows([summit.area()]) { shown.push(summit) }
-  shown
+  line_labels(camera, heat_line) + [summit_label(camera, heat_line)]
 }
 
 pub fn line_labels(camera: Camera, heat_line: F64) -> List<Label> {
