@@ -2,9 +2,9 @@
 import widgets/shortcuts { Command }
 import ./atlas
 import ./game
+import ./lens
 import ./reading
 import ./rules/flight { Throw }
-import ./stage
 
 pub type Action =
   | tilt(Int)
@@ -86,7 +86,7 @@ fn perform(chosen: Action) {
     :burst => game.pass_year()
     :skip => game.finish_year()
     :map => if atlas.is_open { atlas.close() } else { atlas.open() }
-    :look(right, up) => stage.look(right, up)
+    :look(right, up) => lens.look(right, up)
     :read_seeds => reading.toggle()
     :seek(right, up) => reading.step(right, up)
     :stop_reading => reading.close()

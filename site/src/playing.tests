@@ -2,6 +2,7 @@
 // ought to be on the canvas, and where.
 import json
 import test_tabs { BrowserTab, TestColor, css, open_blank_tab, wait }
+import ./covers { control_gap }
 import ./paint/area { Area }
 import ./paint/camera { Camera, Frame }
 import ./rules/autumn { Aim }
@@ -9,7 +10,6 @@ import ./rules/flight { Throw }
 import ./rules/journal { Journal }
 import ./rules/meadow { Meadow }
 import ./rules/spot { Point }
-import ./stage
 
 // The canvas's size in a test's window.
 pub const frame = Frame { width: 940.0, height: 800.0 }
@@ -68,7 +68,7 @@ pub fn burst(tab: BrowserTab) {
 // The frame that the page has while seeds are being read, or the map is open.
 pub fn frame_of(tab: BrowserTab) -> Frame {
   canvas = tab.bounding_box(css("canvas"))
-  covers = controls(tab).map(control => control.grown(stage.control_gap))
+  covers = controls(tab).map(control => control.grown(control_gap))
   Frame { width: canvas.width.round(), height: canvas.height.round(), covers }
 }
 

@@ -6,7 +6,7 @@ import ./paint/aiming
 import ./paint/air
 import ./paint/backdrop { Setting }
 import ./paint/brush { Brush }
-import ./paint/camera { Camera, Frame }
+import ./paint/camera { Camera }
 import ./paint/family_map
 import ./paint/flowers
 import ./paint/framing
@@ -25,14 +25,6 @@ pub fn creep(share: F64) {
   goal = F64(shown.heat_line())
   @heat_line += share * (goal - @heat_line)
   if @heat_line.is_near(goal, 0.3) { @heat_line = goal }
-}
-
-// Where the camera should be heading.
-pub fn best_view(frame: Frame) -> Camera {
-  if atlas.is_open { return atlas.view_in(frame) }
-  if reading.is_open { return framing.for_reading(frame, game.now) }
-  landings = game.passing.map(film => film.turn.flights.map(flight => flight.seed.spot.point()))
-  frame.close_up(game.now.extent() + (landings else []), game.next_spring)
 }
 
 pub fn draw(brush: Brush, camera: Camera, seconds: F64) {

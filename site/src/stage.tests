@@ -6,6 +6,7 @@ import ./rules/journal { Journal }
 import ./rules/meadow { Meadow }
 import ./rules/mountain { Ground, Mountain }
 import ./rules/players { Player }
+import ./rules/spot { Point }
 
 with test_tabs
 
