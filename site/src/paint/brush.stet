@@ -11,7 +11,12 @@ pub data Brush { pen: CanvasRenderingContext2D, density: F64 = 1.0 }
 // Words on a slip of paper, which is no wider than `widest` in any font.
 pub data Label { text: Text, color: Text, center: Point, widest: F64 }
 
-pub fn Label.area(self) -> Area { Area.around(@center, @widest, 20.0) }
+pub const label_height = 20.0
+
+// The paper is this many pixels wider than its words.
+const label_padding = 14.0
+
+pub fn Label.area(self) -> Area { Area.around(@center, @widest, label_height) }
 
 // Clears the canvas, and gives it enough pixels to fill the frame.
 pub fn Brush.wipe(self, frame: Frame) {
@@ -70,10 +75,14 @@ pub fn Brush.tag(self, label: Label) {
   center = label.center
   @pen.font = "600 12px system-ui, sans-serif"
   @pen.text_align = :center
-  width = min(@pen.measure_text(label.text).width + 14.0, label.widest)
-  @fill("#fffcf2e0", () => @pen.round_rect(center.x - width / 2.0, center.y - 10.0, width, 20, 10))
+  width = min(@pen.measure_text(label.text).width + label_padding, label.widest)
+  paper = Area.around(center, width, label_height)
+  @fill("#fffcf2e0", () => {
+    @pen.round_rect(paper.left, paper.top, width, label_height, label_height / 2.0)
+  })
+
   @pen.fill_style = label.color
-  @pen.fill_text(label.text, center.x, center.y + 4.0, max_width: label.widest - 14.0)
+  @pen.fill_text(label.text, center.x, center.y + 4.0, max_width: label.widest - label_padding)
 }
 
 // The rest add to the outline that `fill`, `stroke` or `dash` is about to paint.

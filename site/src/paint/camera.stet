@@ -22,6 +22,19 @@ pub fn Frame.rooms(self) -> List<Area> {
   rooms
 }
 
+// The smallest rectangle of land that holds some points. It's in meters, with y upward.
+pub data Bounds { left: F64, bottom: F64, right: F64, top: F64 }
+
+pub fn Bounds.new(points: [Point], if_empty: Point = Point { x: 0.0, y: 0.0 }) -> Bounds {
+  (xs, ys) = (points.map(point => point.x), points.map(point => point.y))
+  Bounds {
+    left: xs.min() else if_empty.x,
+    bottom: ys.min() else if_empty.y,
+    right: xs.max() else if_empty.x,
+    top: ys.max() else if_empty.y,
+  }
+}
+
 // The scale is in pixels to the meter.
 pub data Camera { frame: Frame, center: Point, scale: F64 }
 
@@ -32,6 +45,12 @@ pub fn Camera.to_screen(self, point: Point) -> Point {
 
 pub fn Camera.to_mountain(self, x: F64, y: F64) -> Point {
   @center.plus(Point(x - @frame.width / 2.0, @frame.height / 2.0 - y).times(1.0 / @scale))
+}
+
+pub fn Camera.area_of(self, bounds: Bounds) -> Area {
+  from = @to_screen(Point(bounds.left, bounds.top))
+  to = @to_screen(Point(bounds.right, bounds.bottom))
+  Area { left: from.x, top: from.y, right: to.x, bottom: to.y }
 }
 
 // Moves the picture by so many pixels.
@@ -75,10 +94,11 @@ pub fn Frame.whole_mountain(self, points: [Point]) -> Camera {
 
 // Shows these points and the band where seeds can sprout, with room to aim beyond it.
 pub fn Frame.close_up(self, points: [Point], weather: Weather) -> Camera {
-  (xs, ys) = (points.map(point => point.x), points.map(point => point.y))
-  (left, right) = ((xs.min() else 0.0) - 50.0, (xs.max() else 0.0) + 50.0)
-  bottom = min(ys.min() else peak, F64(weather.heat_line())) - 60.0
-  top = max((ys.max() else 0.0) + 40.0, F64(weather.frost_line()) + 170.0)
+  heat_line = F64(weather.heat_line())
+  bounds = Bounds(points, if_empty: Point(0.0, heat_line))
+  (left, right) = (bounds.left - 50.0, bounds.right + 50.0)
+  bottom = min(bounds.bottom, heat_line) - 60.0
+  top = max(bounds.top + 40.0, F64(weather.frost_line()) + 170.0)
   @fit(Point((left + right) / 2.0, (bottom + top) / 2.0), max(right - left, 380.0), top - bottom)
 }
 

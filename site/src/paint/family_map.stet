@@ -5,9 +5,12 @@ import ../rules/meadow { Meadow }
 import ../rules/mountain { home }
 import ../rules/plant { Plant }
 import ../rules/spot { Point }
-import ./brush { Brush, Label }
+import ./brush { Brush, Label, label_height }
 import ./camera { Camera }
 import ./flowers { petal_color }
+
+// The largest marks are the discs under the first flower and the traced one. This is in units.
+const largest_radius = 11.5
 
 // Dims the mountain, so that the lines stand out.
 pub fn draw_dusk(brush: Brush, camera: Camera, darkness: F64) {
@@ -33,7 +36,7 @@ pub fn draw(brush: Brush, camera: Camera, meadow: Meadow, family: Family, traced
   }
 
   for id in [0, traced[0]] {
-    brush.disc("#fff", plants[id].spot().point(), 11.5 * unit)
+    brush.disc("#fff", plants[id].spot().point(), largest_radius * unit)
     flowers.draw_blossom(brush, plants[id].spot().point(), plants[id].hue(), 9.0 * unit)
   }
 
@@ -45,10 +48,11 @@ pub fn draw(brush: Brush, camera: Camera, meadow: Meadow, family: Family, traced
 fn unit_at(scale: F64) -> F64 { 1.2 / scale.sqrt() }
 
 // How many pixels the largest blossom reaches from its spot.
-pub fn blossom_reach(scale: F64) -> F64 { 11.5 * unit_at(scale) * scale }
+pub fn blossom_reach(scale: F64) -> F64 { largest_radius * unit_at(scale) * scale }
 
 pub fn label(camera: Camera) -> Label {
-  below = camera.to_screen(home.point()).plus(Point(0.0, 16.0 + blossom_reach(camera.scale)))
+  drop = label_height / 2.0 + 6.0 + blossom_reach(camera.scale)
+  below = camera.to_screen(home.point()).plus(Point(0.0, drop))
   Label { text: "the first flower", color: "#4a1730", center: below, widest: 120.0 }
 }
 

@@ -3,7 +3,7 @@ import ../rules/meadow { Meadow }
 import ../rules/spot { Point }
 import ./area { Area }
 import ./brush { Label }
-import ./camera { Camera, Frame }
+import ./camera { Bounds, Camera, Frame }
 import ./family_map
 import ./looks
 import ./zones
@@ -13,7 +13,7 @@ pub fn for_reading(frame: Frame, meadow: Meadow) -> Camera {
   points = meadow.extent() + meadow.sleeping.map(seed => seed.spot.point())
   spring = meadow.weather(meadow.year + 1)
   (usual, heat_line) = (frame.close_up(points, spring), F64(spring.heat_line()))
-  corners = corners_of(points)
+  bounds = Bounds(points)
 
   has_summit = makes_room_for_summit(usual, heat_line)
   uncovered(
@@ -22,7 +22,7 @@ pub fn for_reading(frame: Frame, meadow: Meadow) -> Camera {
     camera => {
       var labels = zones.line_labels(camera, heat_line)
       if has_summit { labels.push(zones.summit_label(camera, heat_line)) }
-      seeds = on_screen(camera, corners).grown(looks.ring_reach(camera.scale))
+      seeds = camera.area_of(bounds).grown(looks.ring_reach(camera.scale))
       labels.map(label => label.area()) + [seeds]
     },
   )
@@ -51,16 +51,23 @@ fn away_from_labels(needed: Area, room: Area, frame: Frame) -> F64 {
 
 // Shows the whole mountain, with room for a blossom at each of these sites, and for the label.
 pub fn for_map(frame: Frame, sites: [Point]) -> Camera {
-  corners = corners_of(sites)
+  bounds = Bounds(sites)
   uncovered(
     frame.whole_mountain(sites),
     (needed, room) => needed.slide_into(room).x,
     camera => {
-      plants = on_screen(camera, corners).grown(family_map.blossom_reach(camera.scale))
+      plants = camera.area_of(bounds).grown(family_map.blossom_reach(camera.scale))
       [plants, family_map.label(camera).area()]
     },
   )
 }
+
+// Each try keeps this share of the last one's scale, so a view ends up within about 3% of the
+// closest that would do. Finer steps would cost time, since the search runs in every frame.
+const pull_back = 0.97
+
+// By the last try the land is under a tenth of its usual size, and too small to be worth showing.
+const most_tries = 80
 
 // The usual view, if the frame shows all of its marks. Otherwise it's pulled back until they fit
 // in a room, and slid into the widest that will do. Marks don't shrink as the land does, so this
@@ -73,8 +80,8 @@ fn uncovered(
   frame = usual.frame
   if frame.shows(marks(usual)) { return usual }
   rooms = frame.rooms().sorted_by(room => room.left - room.right)
-  for step in 0..80 {
-    wider = Camera { ..usual, scale: usual.scale * 0.97.pow(F64(step)) }
+  for step in 0..most_tries {
+    wider = Camera { ..usual, scale: usual.scale * pull_back.pow(F64(step)) }
     needed = space_for(marks(wider))
     for room in rooms {
       // A label rises and falls with its curved line, so the slide across has to come first.
@@ -91,15 +98,4 @@ fn uncovered(
 // The spare pixel keeps rounding from leaving a mark just over an edge.
 fn space_for(marks: [Area]) -> Area {
   (area.around_all(marks) else panic("a view has at least one mark")).grown(1.0)
-}
-
-// The top left and bottom right corners of the land that these points lie in.
-fn corners_of(points: [Point]) -> (Point, Point) {
-  (xs, ys) = (points.map(point => point.x), points.map(point => point.y))
-  (Point(xs.min() else 0.0, ys.max() else 0.0), Point(xs.max() else 0.0, ys.min() else 0.0))
-}
-
-fn on_screen(camera: Camera, corners: (Point, Point)) -> Area {
-  (from, to) = (camera.to_screen(corners.0), camera.to_screen(corners.1))
-  Area { left: from.x, top: from.y, right: to.x, bottom: to.y }
 }

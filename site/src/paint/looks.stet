@@ -57,12 +57,16 @@ pub fn Look.draw(self, brush: Brush, kind: Kind, at: Point, size: F64) {
   if self != :cross { flowers.draw_seed(brush, kind, at, size: size) }
 }
 
-// How many pixels the chosen seed's ring reaches, which is farther than any look does.
-pub fn ring_reach(scale: F64) -> F64 { 11.5 * size_at(scale) * scale }
+// The ring round the chosen seed, in meters at life size.
+const ring_radius = 10.0
+const ring_width = 3.0
+
+// How many pixels that ring reaches, which is farther than any look does.
+pub fn ring_reach(scale: F64) -> F64 { (ring_radius + ring_width / 2.0) * size_at(scale) * scale }
 
 // Circles the seed that's being read.
 pub fn draw_chosen(brush: Brush, at: Point, size: F64) {
-  for (color, width) in [("#fff", 3.0), ("#a8325e", 1.6)] {
-    brush.stroke(color, width * size, () => brush.circle(at, 10.0 * size))
+  for (color, width) in [("#fff", ring_width), ("#a8325e", 1.6)] {
+    brush.stroke(color, width * size, () => brush.circle(at, ring_radius * size))
   }
 }

@@ -3,15 +3,21 @@ import browser
 import ../rules/climate { coldest, summit_height, warmest }
 import ../rules/mountain { half_width }
 import ../rules/spot { Point, bulge }
-import ./brush { Brush, Label }
+import ./brush { Brush, Label, label_height }
 import ./camera { Camera }
 
 const below_all = -600.0
 const above_all = 1400.0
 
+// The middle of a line's label is this many pixels from it, which leaves a little gap.
+const label_drop = label_height / 2.0 + 3.0
+
+// The heat line creeps from one year's height to the next, and the frost line keeps pace.
+fn frost_line_above(heat_line: F64) -> F64 { heat_line + F64(warmest - coldest) }
+
 // This tints only what's already drawn, so it goes after the land and before the sky.
 pub fn draw(brush: Brush, heat_line: F64) {
-  frost_line = heat_line + F64(warmest - coldest)
+  frost_line = frost_line_above(heat_line)
   brush.pen.global_composite_operation = :source_atop
   tint(brush, "#e6a25899", contour(heat_line), below_all)
   tint(brush, "#d0763c38", ragged(heat_line - 26.0), below_all)
@@ -25,7 +31,7 @@ pub fn draw(brush: Brush, heat_line: F64) {
 // The snow adds its light to the land's, where a veil of white would wash out the soils. That
 // would light up the sky too, so it's kept inside the mountain's outline.
 pub fn draw_snow(brush: Brush, heat_line: F64, outline: [Point]) {
-  frost_line = heat_line + F64(warmest - coldest)
+  frost_line = frost_line_above(heat_line)
   brush.pen.save()
   brush.pen.begin_path()
   brush.line(outline)
@@ -42,7 +48,7 @@ pub fn labels(camera: Camera, heat_line: F64) -> List<Label> {
 }
 
 pub fn line_labels(camera: Camera, heat_line: F64) -> List<Label> {
-  (warm, cold) = (label_at(camera, heat_line, 13.0), cold_label_at(camera, heat_line))
+  (warm, cold) = (label_at(camera, heat_line, label_drop), cold_label_at(camera, heat_line))
   [
     Label { text: "↓ too warm next spring", color: "#8a3a12", center: warm, widest: 180.0 },
     Label { text: "↑ too cold next spring", color: "#2b5680", center: cold, widest: 170.0 },
@@ -52,12 +58,17 @@ pub fn line_labels(camera: Camera, heat_line: F64) -> List<Label> {
 // As the snow line passes the summit's, this steps aside.
 pub fn summit_label(camera: Camera, heat_line: F64) -> Label {
   (top, cold) = (label_at(camera, F64(summit_height), 0.0), cold_label_at(camera, heat_line))
-  center = if (top.y - cold.y).abs() < 21.0 { Point(cold.x + 120.0, top.y) } else { top }
+  center = if (top.y - cold.y).abs() < label_height + 1.0 {
+    Point(cold.x + 120.0, top.y)
+  } else {
+    top
+  }
+
   Label { text: "summit", color: "#5b3d8f", center, widest: 70.0 }
 }
 
 fn cold_label_at(camera: Camera, heat_line: F64) -> Point {
-  label_at(camera, heat_line + F64(warmest - coldest), -13.0)
+  label_at(camera, frost_line_above(heat_line), -label_drop)
 }
 
 // A label sits `drop` pixels below its line, as far left as the screen and the mountain allow.
