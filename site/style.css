@@ -148,7 +148,7 @@
 .legend { display: grid; grid-template-columns: repeat(auto-fill, minmax(9rem, 1fr)); gap: 10px; padding: 0; }
 .legend li { display: grid; margin: 0; padding-left: 8px; border-left: 28px solid; }
 .looks li { grid-template-columns: auto 1fr; align-content: start; column-gap: 8px; padding: 0; border: 0; }
-.looks canvas { grid-row: span 2; width: 36px; height: 36px; background: #74a851; }
+.looks canvas { grid-row: span 2; width: 36px; height: 36px; }
 
 @media (max-width: 720px) {
   .game { grid-template: 52dvh minmax(0, 1fr) / minmax(0, 1fr); }

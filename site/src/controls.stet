@@ -2,7 +2,7 @@
 import ./game
 import ./keys
 import ./picker { Picker }
-import ./rules/flight { Throw }
+import ./rules/flight { Throw, least_burst, most_burst, most_tilt }
 import ./rules/forecast
 import ./rules/seed { Conditions, Kind }
 import ./rules/spot { Point }
@@ -61,8 +61,8 @@ view Sliders() {
       <input
         type="range"
         aria-label="Tilt"
-        min="-180"
-        max="180"
+        min={-most_tilt}
+        max={most_tilt}
         value={game.throw.tilt}
         on.input={game.set_throw(Throw { ..game.throw, tilt: value })}
       />
@@ -72,8 +72,8 @@ view Sliders() {
       <input
         type="range"
         aria-label="Burst"
-        min="10"
-        max="100"
+        min={least_burst}
+        max={most_burst}
         value={game.throw.burst}
         on.input={game.set_throw(Throw { ..game.throw, burst: value })}
       />

@@ -5,17 +5,18 @@ import widgets/shortcuts
 import ./keys
 import ./paint/brush { Brush }
 import ./paint/camera { Camera, Frame }
+import ./paint/colors
 import ./paint/looks { Look }
 import ./rules/seed { Kind }
 import ./rules/spot { Point }
 
-table Swatch | color: Literal | title: Str   | note: Str {
-  deep       | "#74a851"      | "Deep soil"  | "Any seed"
-  thin       | "#b4b27a"      | "Thin soil"  | "Heavy seeds only"
-  half       | "#55854a"      | "Half shade" | "Heavy seeds only"
-  dark       | "#3b6441"      | "Deep shade" | "Nothing sprouts"
-  rock       | "#9d9a94"      | "Bare rock"  | "Nothing sprouts"
-  water      | "#4a9abb"      | "Water"      | "Seeds drown"
+table Swatch | color: Literal       | title: Str   | note: Str {
+  deep       | colors.deep_soil     | "Deep soil"  | "Any seed"
+  thin       | colors.thin_soil     | "Thin soil"  | "Heavy seeds only"
+  half       | colors.in_half_shade | "Half shade" | "Heavy seeds only"
+  dark       | colors.in_deep_shade | "Deep shade" | "Nothing sprouts"
+  rock       | colors.rock          | "Bare rock"  | "Nothing sprouts"
+  water      | colors.water         | "Water"      | "Seeds drown"
 }
 
 table meaning(look: Look) -> (Str, Str) {
@@ -73,6 +74,7 @@ pub view Guide(on.close) {
             width="72"
             height="72"
             aria-hidden="true"
+            style.background-color={colors.deep_soil}
             on.mount={keep_painted(element, look)}
           ></canvas>
           <b>{meaning(look).0}</b>

@@ -76,9 +76,8 @@ fn applies(chosen: Action) -> Bool {
 fn perform(chosen: Action) {
   throw = game.throw
   match chosen {
-    :tilt(step) => game.set_throw(Throw { ..throw, tilt: (throw.tilt + step).clamp(-180, 180) })
-    :strengthen(step) =>
-      game.set_throw(Throw { ..throw, burst: (throw.burst + step).clamp(10, 100) })
+    :tilt(step) => game.set_throw(throw.tilted(step))
+    :strengthen(step) => game.set_throw(throw.strengthened(step))
     :swap_seeds =>
       game.set_throw(Throw { ..throw, kind: if throw.kind == :light { :heavy } else { :light } })
     :pick(step) if reading.is_open => reading.step(step, 0)

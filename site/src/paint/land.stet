@@ -6,6 +6,7 @@ import ../rules/mountain { Mountain, deep_soil, half_width, peak, thin_soil, val
 import ../rules/spot { Point }
 import ./brush { Brush }
 import ./camera { Camera, Frame }
+import ./colors
 import ./scenery
 
 const pixels_a_meter = 2.4
@@ -29,7 +30,7 @@ pub fn paint(picture: HTMLCanvasElement, mountain: Mountain) {
 
   var dice = random.new(mountain.number)
 
-  brush.fill("#9d9a94", () => brush.line(outline(mountain)))
+  brush.fill(colors.rock, () => brush.line(outline(mountain)))
   brush.pen.global_composite_operation = :source_atop
   paint_soil(brush, mountain)
   paint_texture(brush, mountain, edit dice)
@@ -64,7 +65,12 @@ fn paint_soil(brush: Brush, mountain: Mountain) {
   })
 
   // The last two greens are both deep soil, and only give the pastures some shape.
-  layers = [(thin_soil, "#b4b27a"), (deep_soil, "#74a851"), (0.7, "#6ba24d"), (0.92, "#629b49")]
+  layers = [
+    (thin_soil, colors.thin_soil),
+    (deep_soil, colors.deep_soil),
+    (0.7, "#6ba24d"),
+    (0.92, "#629b49"),
+  ]
   for (least, color) in layers {
     brush.fill(color, () => {
       for row in 1..rows.size { outline_strip(brush, rows[row - 1], rows[row], least) }

@@ -4,6 +4,7 @@ import random
 import ../rules/mountain { Circle, Mountain, half_shade_reach }
 import ../rules/spot { Point }
 import ./brush { Brush }
+import ./colors
 
 // Draws what stands up out of the ground, and so is neither scorched nor under the snow.
 pub fn draw(brush: Brush, mountain: Mountain) {
@@ -13,7 +14,10 @@ pub fn draw(brush: Brush, mountain: Mountain) {
 }
 
 pub fn paint_shade(brush: Brush, trees: [Circle]) {
-  for (color, reach) in [("#12383c47", half_shade_reach), ("#0b262f59", 1.0)] {
+  for (color, reach) in [
+    (colors.half_shade_tint, half_shade_reach),
+    (colors.deep_shade_tint, 1.0),
+  ] {
     brush.fill(color, () => {
       for tree in trees { brush.circle(tree.center, tree.radius * reach) }
     })
@@ -21,7 +25,8 @@ pub fn paint_shade(brush: Brush, trees: [Circle]) {
 }
 
 pub fn paint_tarn(brush: Brush, pools: [Circle]) {
-  for (color, inset) in [("#c4e6e6", 0.0), ("#63b1c9", 2.0), ("#4a9abb", 9.0), ("#3d88ae", 19.0)] {
+  depths = [("#c4e6e6", 0.0), ("#63b1c9", 2.0), (colors.water, 9.0), ("#3d88ae", 19.0)]
+  for (color, inset) in depths {
     brush.fill(color, () => {
       for pool in pools { brush.circle(pool.center, pool.radius - inset) }
     })

@@ -7,9 +7,13 @@ import ./spot { Point }
 
 pub const steps_a_second = 30.0
 
+pub const most_tilt = 180
+pub const least_burst = 10
+pub const most_burst = 100
+
 // A tilt is in degrees clockwise from straight uphill, and a burst is a percentage.
-pub type Tilt = Int where -180 <= it <= 180
-pub type Burst = Int where 10 <= it <= 100
+pub type Tilt = Int where -most_tilt <= it <= most_tilt
+pub type Burst = Int where least_burst <= it <= most_burst
 
 pub data Throw { kind: Kind, tilt: Tilt, burst: Burst }
 pub Throw is Json
@@ -38,9 +42,19 @@ const longest_roll = 90
 
 // The throw that comes nearest to carrying this far, and this way, in still air.
 pub fn Throw.carrying(kind: Kind, carry: Point) -> Throw {
-  tilt = carry.bearing().round().to_int_clamped(-180, 180)
-  burst = (100.0 * carry.length() / build_of(kind).reach).round().to_int_clamped(10, 100)
+  percent = 100.0 * carry.length() / build_of(kind).reach
+  tilt = carry.bearing().round().to_int_clamped(-most_tilt, most_tilt)
+  burst = percent.round().to_int_clamped(least_burst, most_burst)
   Throw { kind, tilt, burst }
+}
+
+// These two change a throw by a step, and stop at its limits.
+pub fn Throw.tilted(self, step: Int) -> Throw {
+  Throw { ..self, tilt: (@tilt + step).clamp(-most_tilt, most_tilt) }
+}
+
+pub fn Throw.strengthened(self, step: Int) -> Throw {
+  Throw { ..self, burst: (@burst + step).clamp(least_burst, most_burst) }
 }
 
 // How far the throw carries in still air, and which way.
