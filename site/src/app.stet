@@ -10,7 +10,7 @@ import ./stage { Stage }
 import ./words
 
 var is_planting = false
-var is_reading = false
+var is_guide_open = false
 
 // On a phone, "New meadow" is at the far end of the notebook from the burst button.
 task turn_back_the_notebook {
@@ -38,11 +38,11 @@ view Page() {
         <SleeperCounts/>
       }
       <footer>
-        <button class="ghost small" on.click={@is_reading = true}>"How to play"</button>
+        <button class="ghost small" on.click={@is_guide_open = true}>"How to play"</button>
         <button class="ghost small" on.click={@is_planting = true}>"New meadow"</button>
       </footer>
     </div>
-    if @is_reading { <Guide on.close={@is_reading = false}/> }
+    if @is_guide_open { <Guide on.close={@is_guide_open = false}/> }
     if @is_planting { <NewMeadow on.close={@is_planting = false}/> }
   </main>
 }

@@ -105,10 +105,10 @@ pub fn counted(prospect: Prospect, count: Int) -> Text {
 
 // Goes beside the count of those whose chance is next spring.
 pub fn counted_verdicts(rows: [(Verdict, Int)]) -> Text {
-  "({rows.map(((foretold, count)) => "{count} {fate_ahead(foretold)}").join(", ")})"
+  "({rows.map(((foretold, count)) => "{count} {verdict_phrase(foretold)}").join(", ")})"
 }
 
-table fate_ahead(foretold: Verdict) -> Str {
+table verdict_phrase(foretold: Verdict) -> Str {
   :will_bloom          => "will bloom"
   :may_bloom           => "may bloom"
   :will_be_crowded_out => "will be crowded out"

@@ -8,7 +8,7 @@ import ./plant { Plant }
 import ./seed { Seed }
 import ./spot { Point }
 
-// The wind on the day can be off the forecast by this share of its speed.
+// The wind on the day can differ from the steady wind that the page shows by this share of it.
 const gustiness = 0.35
 
 const seeds_dropped = 2
@@ -63,9 +63,9 @@ pub fn scatter(
   }
 
   var dice = random.stream(mountain.number, 2 * year + 1)
-  forecast = Weather(mountain.number, year).wind
-  gust = Point.toward(360.0 * dice.float(), gustiness * forecast.length() * dice.float())
-  day = Day { year, wind: forecast.plus(gust), stones: mountain.stones }
+  steady_wind = Weather(mountain.number, year).wind
+  gust = Point.toward(360.0 * dice.float(), gustiness * steady_wind.length() * dice.float())
+  day = Day { year, wind: steady_wind.plus(gust), stones: mountain.stones }
   var flights = List<Flight>()
   for id in ripe {
     drop = Throw { kind: plants[id].kind(), tilt: dice.between(-180, 180), burst: 14 }

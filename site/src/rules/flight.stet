@@ -65,7 +65,7 @@ pub fn Throw.carry(self) -> Point {
 // A gentler throw is lower and sooner over, by this factor.
 fn Throw.loft(self) -> F64 { 0.25 + 0.0075 * F64(@burst) }
 
-pub fn Throw.drift(self, wind: Point) -> Point { wind.times(build_of(@kind).sail * @loft()) }
+fn Throw.drift(self, wind: Point) -> Point { wind.times(build_of(@kind).sail * @loft()) }
 
 // Where most of the seeds come down, if the wind is steady and no stone is in the way.
 pub fn Throw.landing(self, from: Point, wind: Point) -> Circle {

@@ -89,7 +89,7 @@ pub fn decide(seeds: [Seed], standing: [Spot], mountain: Mountain, weather: Weat
   List.filled_by(seeds.size, i => fate_of(i, seeds, lacks, weather.year))
 }
 
-pub fn lack_of(seed: Seed, standing: [Spot], mountain: Mountain, weather: Weather) -> Lack? {
+fn lack_of(seed: Seed, standing: [Spot], mountain: Mountain, weather: Weather) -> Lack? {
   claim (result is none) == can_sprout(seed, standing, mountain, weather)
   claim (result == :land) == (mountain.ground(seed.spot) is :water | :beyond)
 
