@@ -61,36 +61,37 @@ pub fn of_sleepers(now: Meadow) -> List<Prospect> {
   }
 
   growing = growing_in(now)
-  now.sleeping.map(seed => foresee(seed, growing, now))
+  now.sleeping.map(seed => foresee(seed.kind, seed.spot, seed.fell, growing, now))
 }
 
 // The prospect of a seed that stopped here this autumn.
 pub fn of_spot(now: Meadow, kind: Kind, spot: Spot) -> Prospect {
   claim is_foreseen(result, kind, spot, now.year, now)
 
-  foresee(Seed { parent: 0, kind, food: 0, hue: 0, fell: now.year, spot }, growing_in(now), now)
+  foresee(kind, spot, now.year, growing_in(now), now)
 }
 
 // The flowers that will see another spring.
 fn growing_in(now: Meadow) -> List<Plant> { now.plants.filter(plant => plant.last_year > now.year) }
 
-fn foresee(seed: Seed, growing: [Plant], now: Meadow) -> Prospect {
+// A seed's parent, food and color have no part in its prospect.
+fn foresee(kind: Kind, spot: Spot, fell: Int, growing: [Plant], now: Meadow) -> Prospect {
   proved require growing == growing_in(now)
-  require now.year < seed.last_spring()
-  claim is_foreseen(result, seed.kind, seed.spot, seed.fell, now)
+  require now.year < kind.last_spring(fell)
+  claim is_foreseen(result, kind, spot, fell, now)
 
-  neighbors = growing.filter(plant => plant.spot().crowds(seed.spot))
-  here = Conditions(now.mountain, now.weather(now.year + 1), seed.spot)
+  neighbors = growing.filter(plant => plant.spot().crowds(spot))
+  here = Conditions(now.mountain, now.weather(now.year + 1), spot)
 
   // A lack is the reason only if it's the same in every spring.
-  var reason = here.lack(seed.kind) else :room
-  for year in now.year + 1..=seed.last_spring() {
-    invariant is_shut_until(year - 1, seed.kind, seed.spot, now)
-    invariant reason == first_reason(max(year - 1, now.year + 1), seed.kind, seed.spot, now)
+  var reason = here.lack(kind) else :room
+  for year in now.year + 1..=kind.last_spring(fell) {
+    invariant is_shut_until(year - 1, kind, spot, now)
+    invariant reason == first_reason(max(year - 1, now.year + 1), kind, spot, now)
 
-    temperature = now.weather(year).temperature(seed.spot)
-    lack = Conditions { ..here, temperature }.lack(seed.kind)
-    prove is_open_to(seed.kind, seed.spot, year, now.plants, now.mountain)
+    temperature = now.weather(year).temperature(spot)
+    lack = Conditions { ..here, temperature }.lack(kind)
+    prove is_open_to(kind, spot, year, now.plants, now.mountain)
       == (lack is none and neighbors.all(plant => plant.last_year < year))
     if lack is none and neighbors.all(plant => plant.last_year < year) { return :chance(year) }
     if lack != reason { reason = :room }
@@ -199,11 +200,13 @@ pub fn outcomes(now: Meadow, turn: Turn, head: Int) -> List<Outcome> {
   growing = growing_in(now)
   var found = List<Outcome>()
   for i, flight in turn.flights {
-    if flight.seed.parent != head { continue }
+    seed = flight.seed
+    if seed.parent != head { continue }
     found.push(match turn.fates[first_thrown + i] {
       :blooms => :bloomed
       :crowded_out => :crowded_out
-      :sleeps(_) if foresee(flight.seed, growing, now) is :chance(_) => :asleep_with_chance
+      :sleeps(_) if foresee(seed.kind, seed.spot, seed.fell, growing, now) is :chance(_) =>
+        :asleep_with_chance
       :sleeps(_) => :asleep_with_none
       :dies(_) => :lost
     })

@@ -17,7 +17,8 @@ pub Kind is Json
 pub data Seed { parent: Int, kind: Kind, food: Int, hue: Int, fell: Int, spot: Spot }
 
 // The year of the last spring in which it can sprout. If it doesn't, that's when it dies.
-pub fn Seed.last_spring(self) -> Int { @fell + @kind.springs }
+pub fn Seed.last_spring(self) -> Int { @kind.last_spring(@fell) }
+pub fn Kind.last_spring(self, fell: Int) -> Int { fell + @springs }
 
 // What a spot offers in one year.
 pub data Conditions { ground: Ground, light: Light, temperature: Int }
