@@ -4,10 +4,11 @@ import ./paint/passage { Passage }
 import ./rules/spring { Fate }
 import ./rules/autumn { Aim }
 import ./rules/flight { Throw }
-import ./rules/forecast { Outcome }
+import ./rules/forecast
 import ./rules/journal { Journal }
 import ./rules/meadow { Meadow, Turn }
 import ./rules/mountain { MountainNumber }
+import ./rules/outcomes { Outcome }
 import ./rules/spot { Point }
 
 const first_throw = Throw { kind: :light, tilt: 0, burst: 50 }
@@ -66,7 +67,7 @@ fn enter_autumn(reached: Meadow, turn: Turn) {
   @now = reached
   @last_fates = turn.fates
   @last_throw = match @history.moves.last() {
-    some(some(aim)) => forecast.outcomes(@now, turn, aim.head)
+    some(some(aim)) => outcomes.of_throw(@now, turn, aim.head)
     else => []
   }
 

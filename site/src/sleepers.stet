@@ -2,11 +2,11 @@
 import ./game
 import ./picker { Picker }
 import ./reading
-import ./rules/forecast
+import ./rules/tally
 import ./words
 
 pub view SleeperCounts() {
-  live rows = forecast.tally(game.prospects)
+  live rows = tally.of_prospects(game.prospects)
 
   if not @rows.is_empty() {
     <dl class="counts" aria-label="The sleeping seeds">
@@ -19,9 +19,7 @@ pub view SleeperCounts() {
           for i, (prospect, count) in group key i {
             <dd>{words.counted(prospect, count)}</dd>
             if prospect == :chance(game.now.year + 1) {
-              <dd class="verdicts">
-                {words.counted_verdicts(forecast.tally_verdicts(game.verdicts))}
-              </dd>
+              <dd class="verdicts">{words.counted_verdicts(tally.of_verdicts(game.verdicts))}</dd>
             }
           }
         </div>

@@ -4,6 +4,7 @@ import ./playing { burst, close_up, color_at, is_near, load, open_game, open_sav
 import ./rules/flight { Throw }
 import ./rules/players { Uphill }
 import ./rules/spot { Point }
+import ./rules/forecast
 
 with test_tabs
 

@@ -1,8 +1,9 @@
 // The sentences and figures that the page shows.
 import ./rules/flight { Tilt }
-import ./rules/forecast { Outcome, Prospect, Verdict, Wait }
+import ./rules/forecast { Prospect, Verdict, Wait }
 import ./rules/lineage { Family }
 import ./rules/meadow { Meadow }
+import ./rules/outcomes { Outcome }
 import ./rules/plant { Plant }
 import ./rules/mountain { Ground, Light }
 import ./rules/seed { Conditions, Kind, Lack }

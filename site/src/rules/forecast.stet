@@ -1,6 +1,5 @@
 // What lies ahead of a seed in the soil, as far as this autumn can tell.
-import ./autumn
-import ./meadow { Meadow, Turn, is_open_to }
+import ./meadow { Meadow, is_open_to }
 import ./plant { Plant }
 import ./seed { Conditions, Kind, Lack, Seed }
 import ./spot { Spot }
@@ -11,6 +10,14 @@ pub type Prospect = chance(Int) | no_chance(Lack)
 
 pub fn Prospect.year(self) -> Int? {
   if self is :chance(year) { year } else { none }
+}
+
+// The chances come first, by year, and then the reasons.
+pub fn Prospect.rank(self) -> (Int, Int) {
+  match self {
+    :chance(year) => (0, year)
+    :no_chance(reason) => (1, Int(reason))
+  }
 }
 
 // A seed's chance is the first spring left in its life in which its spot is open to it.
@@ -72,10 +79,12 @@ pub fn of_spot(now: Meadow, kind: Kind, spot: Spot) -> Prospect {
 }
 
 // The flowers that will see another spring.
-fn growing_in(now: Meadow) -> List<Plant> { now.plants.filter(plant => plant.last_year > now.year) }
+pub fn growing_in(now: Meadow) -> List<Plant> {
+  now.plants.filter(plant => plant.last_year > now.year)
+}
 
 // A seed's parent, food and color have no part in its prospect.
-fn foresee(kind: Kind, spot: Spot, fell: Int, growing: [Plant], now: Meadow) -> Prospect {
+pub fn foresee(kind: Kind, spot: Spot, fell: Int, growing: [Plant], now: Meadow) -> Prospect {
   proved require growing == growing_in(now)
   require now.year < kind.last_spring(fell)
   claim is_foreseen(result, kind, spot, fell, now)
@@ -148,71 +157,6 @@ fn is_outdone(place: Int, seeds: [Seed], prospects: [Prospect]) -> Bool {
   }
 
   false
-}
-
-// How many seeds have each verdict, leaving out zeros.
-pub fn tally_verdicts(foretold: [Verdict?]) -> List<(Verdict, Int)> {
-  claim result.sum(row => row.1) == foretold.count(verdict => verdict is not none)
-  claim every row in result { 0 < row.1 == foretold.count(other => other == row.0) }
-  claim every verdict in foretold { verdict is none or result.any(row => row.0 == verdict) }
-
-  Verdict.all
-    .map(verdict => (verdict, foretold.count(other => other == verdict)))
-    .filter(row => row.1 > 0)
-}
-
-// How many seeds have each prospect. The chances come first, by year, and then the reasons.
-pub fn tally(prospects: [Prospect]) -> List<(Prospect, Int)> {
-  claim result.sum(row => row.1) == prospects.size
-  claim every row in result { 0 < row.1 == prospects.count(other => other == row.0) }
-  claim every prospect in prospects { result.any(row => row.0 == prospect) }
-
-  var counts = Map<Prospect, Int>()
-  for done, prospect in prospects {
-    invariant counts.values().sum() == done
-    invariant every some_prospect: Prospect {
-      (counts.get(some_prospect) else 0) == prospects[..done].count(other => other == some_prospect)
-    }
-
-    invariant every _, count in counts { count > 0 }
-
-    counts.get_or_insert(prospect, 0) += 1
-  }
-
-  counts.map((prospect, count) => (prospect, count)).sorted_by(row => row.0.rank())
-}
-
-pub fn Prospect.rank(self) -> (Int, Int) {
-  match self {
-    :chance(year) => (0, year)
-    :no_chance(reason) => (1, Int(reason))
-  }
-}
-
-// How a seed has fared, by the autumn after it was thrown.
-pub type Outcome = bloomed | crowded_out | asleep_with_chance | asleep_with_none | lost
-
-// Returns the outcome of each seed that this head let go, in the turn that led to `now`.
-pub fn outcomes(now: Meadow, turn: Turn, head: Int) -> List<Outcome> {
-  claim result.size == autumn.count_from(head, turn.flights)
-
-  first_thrown = turn.seeds.size - turn.flights.size
-  growing = growing_in(now)
-  var found = List<Outcome>()
-  for i, flight in turn.flights {
-    seed = flight.seed
-    if seed.parent != head { continue }
-    found.push(match turn.fates[first_thrown + i] {
-      :blooms => :bloomed
-      :crowded_out => :crowded_out
-      :sleeps(_) if foresee(seed.kind, seed.spot, seed.fell, growing, now) is :chance(_) =>
-        :asleep_with_chance
-      :sleeps(_) => :asleep_with_none
-      :dies(_) => :lost
-    })
-  }
-
-  found
 }
 
 // What waiting will bring, and in which year.

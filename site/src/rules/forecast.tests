@@ -9,8 +9,6 @@ fn outlook_in(game: Uphill) -> Prospect {
   of_spot(now, game.kind, ring.center.spot())
 }
 
-fn counts_in(game: Uphill) -> List<(Prospect, Int)> { tally(of_sleepers(game.meadow())) }
-
 expect outlook_in(Uphill { mountain: 1, year: 1 }) == :chance(4)
 expect outlook_in(Uphill { mountain: 1, year: 1, kind: :heavy }) == :chance(2)
 expect outlook_in(Uphill { mountain: 3, year: 3 }) == :chance(8)
@@ -18,28 +16,6 @@ expect outlook_in(Uphill { mountain: 9999, year: 11, burst: 40 }) == :no_chance(
 
 // The first flower stands through year 3, and the spot is too warm in year 4.
 expect outlook_in(Uphill { mountain: 1, year: 1, kind: :heavy, burst: 10 }) == :no_chance(:room)
-
-expect counts_in(Uphill { mountain: 1, year: 1 }) == []
-expect counts_in(Uphill { mountain: 1, year: 2, kind: :heavy }) == [(:chance(3), 1)]
-
-expect counts_in(Uphill { mountain: 1, year: 2, kind: :heavy, burst: 10 })
-  == [(:no_chance(:room), 2)]
-
-expect counts_in(Uphill { mountain: 1, year: 2 }) == [
-  (:chance(3), 7), (:chance(4), 6), (:chance(5), 1), (:no_chance(:soil), 3),
-  (:no_chance(:light), 3),
-]
-
-expect counts_in(Uphill { mountain: 3, year: 4 }) == [
-  (:chance(6), 4), (:chance(8), 1),
-  (:no_chance(:soil), 37), (:no_chance(:light), 23), (:no_chance(:warmth), 3),
-  (:no_chance(:coolness), 2),
-]
-
-expect counts_in(Uphill { mountain: 9999, year: 12, burst: 40 }) == [
-  (:no_chance(:soil), 63), (:no_chance(:light), 8), (:no_chance(:coolness), 160),
-  (:no_chance(:room), 6),
-]
 
 test "in any game, each seed sprouts as every forecast of it allowed" (
   number: MountainNumber,
@@ -122,28 +98,6 @@ test "in any game, each verdict comes true, and only a new seed can stop one tha
         none => fate is :sleeps(_) | :dies(_)
       }
     }
-  }
-}
-
-test "in any game, a throw's outcomes are what the next autumn holds of that head's new seeds" (
-  number: MountainNumber,
-  choices: Choices,
-) {
-  set_time_limit(120s)
-  var now = Meadow(number)
-  for choice in choices {
-    aim = players.chosen_move(now, choice) else break
-    turn = now.pass_year(aim)
-    thrown = turn.seeds.filter(seed => seed.parent == aim.head and seed.fell == now.year - 1)
-    prospects = of_sleepers(now)
-    bloomed = now.plants.count(plant => plant.seed is some(seed) and thrown.has(seed))
-    asleep = List.filled_by(prospects.size, i => i).filter(i => thrown.has(now.sleeping[i]))
-    hopeful = asleep.count(i => prospects[i] is :chance(_))
-    lost = thrown.count(seed => now.mountain.ground(seed.spot) is :water | :beyond)
-    crowded_out = aim.throw.kind.count - bloomed - asleep.size - lost
-    found = outcomes(now, turn, aim.head)
-    expect Outcome.all.map(outcome => found.count(other => other == outcome))
-      == [bloomed, crowded_out, hopeful, asleep.size - hopeful, lost]
   }
 }
 

@@ -3,6 +3,7 @@
 import ./autumn { Aim }
 import ./forecast { Prospect }
 import ./meadow { Meadow }
+import ./outcomes
 import ./seed { Seed }
 import ./spring { Fate }
 
@@ -92,7 +93,7 @@ pub fn every_thrown_seed_is_reported(now: Meadow, aim: Aim) -> Bool {
 
   var after = copy now
   turn = after.pass_year(aim) catch _ { return true }
-  forecast.outcomes(after, turn, aim.head).size == if aim.throw.kind == :light { 24 } else { 6 }
+  outcomes.of_throw(after, turn, aim.head).size == if aim.throw.kind == :light { 24 } else { 6 }
 }
 
 // When nothing is in flower, waiting brings just what was foretold, in just that year.
