@@ -6,6 +6,7 @@ import ./rules/flight { Throw, least_burst, most_burst, most_tilt }
 import ./rules/forecast
 import ./rules/seed { Conditions, Kind }
 import ./rules/spot { Point }
+import ./rules/wait
 import ./sleepers { SeedCard }
 import ./words
 
@@ -23,8 +24,8 @@ pub view Controls() {
         <Sliders/>
         <Outlook root={root}/>
       </fieldset>
-    } else if forecast.of_waiting(game.now) is some(wait) {
-      <p class="waiting">{words.waiting(wait)}</p>
+    } else if wait.of_meadow(game.now) is some(ahead) {
+      <p class="waiting">{words.waiting(ahead)}</p>
     }
     // A button that's really disabled would lose the keyboard's focus every year.
     <button class="primary go" aria-disabled={not game.can_play} on.click={game.pass_year()}>

@@ -10,6 +10,7 @@ import ./rules/meadow { Meadow, Turn }
 import ./rules/mountain { MountainNumber }
 import ./rules/outcomes { Outcome }
 import ./rules/spot { Point }
+import ./rules/verdicts
 
 const first_throw = Throw { kind: :light, tilt: 0, burst: 50 }
 
@@ -42,7 +43,7 @@ pub live can_play = @passing is none and @now.has_living_seed()
 pub live weather = @now.weather(@now.year)
 pub live next_spring = @now.weather(@now.year + 1)
 pub live prospects = forecast.of_sleepers(@now)
-pub live verdicts = forecast.verdicts(@now, @prospects)
+pub live verdicts = verdicts.of_sleepers(@now, @prospects)
 pub live head_root = @head.map(id => @now.plants[id].spot().point())
 
 task open { resume() }

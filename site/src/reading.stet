@@ -2,9 +2,10 @@
 // a tap can't do both jobs. While one is being read, the pointer and the arrow keys only choose.
 import ./atlas
 import ./game
-import ./rules/forecast { Prospect, Verdict }
+import ./rules/forecast { Prospect }
 import ./rules/seed { Seed }
 import ./rules/spot { Point }
+import ./rules/verdicts { Verdict }
 
 // Its place among the sleepers.
 var chosen: Int? = none

@@ -1,6 +1,6 @@
 // The sentences and figures that the page shows.
 import ./rules/flight { Tilt }
-import ./rules/forecast { Prospect, Verdict, Wait }
+import ./rules/forecast { Prospect }
 import ./rules/lineage { Family }
 import ./rules/meadow { Meadow }
 import ./rules/outcomes { Outcome }
@@ -9,6 +9,8 @@ import ./rules/mountain { Ground, Light }
 import ./rules/seed { Conditions, Kind, Lack }
 import ./rules/spot { Point }
 import ./rules/spring { Fate }
+import ./rules/verdicts { Verdict }
+import ./rules/wait { Wait }
 
 pub fn degrees(hundredths: Int) -> Text { "{(F64(hundredths) / 100.0).to_fixed(2)} °C" }
 

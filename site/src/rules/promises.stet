@@ -6,6 +6,8 @@ import ./meadow { Meadow }
 import ./outcomes
 import ./seed { Seed }
 import ./spring { Fate }
+import ./verdicts
+import ./wait
 
 part proofs/promises
 
@@ -29,7 +31,7 @@ pub fn verdict_comes_true(now: Meadow, place: Int, aim: Aim?) -> Bool {
   claim result
 
   prospects = forecast.of_sleepers(now)
-  verdict = forecast.verdicts(now, prospects)[place]
+  verdict = verdicts.of_sleepers(now, prospects)[place]
   var after = copy now
   turn = after.pass_year(aim) catch _ { return true }
   (seed, fate) = (now.sleeping[place], turn.fates[place])
@@ -101,12 +103,12 @@ pub fn waiting_ends_as_foreseen(now: Meadow) -> Bool {
   require now.flowers().is_empty() and now.has_living_seed()
   claim result
 
-  wait = forecast.of_waiting(now) else return false
-  year = match wait {
+  ahead = wait.of_meadow(now) else return false
+  year = match ahead {
     :next_bloom(when, _) | :last_seed_dies(when) => when
   }
 
-  due = if wait is :next_bloom(_, _) {
+  due = if ahead is :next_bloom(_, _) {
     list_due(year, now.sleeping, forecast.of_sleepers(now))
   } else {
     []
@@ -120,14 +122,14 @@ pub fn waiting_ends_as_foreseen(now: Meadow) -> Bool {
     if not sleep_a_year(edit later, now, due) { return false }
   }
 
-  later.year + 1 == year and match wait {
+  later.year + 1 == year and match ahead {
     :next_bloom(_, flowers) => blooms_next_spring(later, year, flowers, due)
     :last_seed_dies(_) => dies_out_next_spring(later)
   }
 }
 
 fn list_due(year: Int, seeds: [Seed], prospects: [Prospect]) -> List<Seed> {
-  claim result == forecast.due_in(year, seeds, prospects)
+  claim result == wait.due_in(year, seeds, prospects)
 
   var due = List<Seed>()
   for place, seed in seeds {
@@ -144,7 +146,7 @@ fn list_due(year: Int, seeds: [Seed], prospects: [Prospect]) -> List<Seed> {
 fn blooms_next_spring(now: Meadow, year: Int, flowers: Int, due: [Seed]) -> Bool {
   proved require flowers == all_winners(now.sleeping, due)
   proved require every seed in now.sleeping {
-    due.has(seed) == forecast.could_sprout_in(year, seed, now)
+    due.has(seed) == wait.could_sprout_in(year, seed, now)
   }
 
   proved require now.plants.all(plant => plant.last_year < now.year) and year == now.year + 1

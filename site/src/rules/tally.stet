@@ -1,5 +1,6 @@
 // The notebook's counts of the sleepers.
-import ./forecast { Prospect, Verdict }
+import ./forecast { Prospect }
+import ./verdicts { Verdict }
 
 // How many seeds have each prospect. The chances come first, by year, and then the reasons.
 pub fn of_prospects(prospects: [Prospect]) -> List<(Prospect, Int)> {

@@ -1,7 +1,7 @@
 // Why the winners can be counted years ahead, though seeds die and the others' places shift.
 part of promises
 
-spec fn all_winners(seeds: [Seed], due: [Seed]) -> Int { forecast.winners(seeds.size, seeds, due) }
+spec fn all_winners(seeds: [Seed], due: [Seed]) -> Int { wait.winners(seeds.size, seeds, due) }
 
 // Taking out one seed that isn't due to sprout leaves the same winners.
 proof fn one_death_changes_no_winner(all: [Seed], rest: [Seed], dead: Int, end: Int, due: [Seed]) {
@@ -12,8 +12,8 @@ proof fn one_death_changes_no_winner(all: [Seed], rest: [Seed], dead: Int, end: 
 
   require not due.has(all[dead])
   decreases end
-  claim forecast.winners(end, all, due)
-    == forecast.winners(if end <= dead { end } else { end - 1 }, rest, due)
+  claim wait.winners(end, all, due)
+    == wait.winners(if end <= dead { end } else { end - 1 }, rest, due)
 
   if end > 0 {
     one_death_changes_no_winner(all, rest, dead, end - 1, due)
@@ -51,10 +51,10 @@ proof fn just_the_winners_bloom(seeds: [Seed], fates: [Fate], end: Int, due: [Se
   require every i, seed in seeds { has_sprouted(fates[i]) == due.has(seed) }
   require 0 <= end <= seeds.size
   decreases end
-  claim fates[..end].count(fate => fate == :blooms) == forecast.winners(end, seeds, due)
+  claim fates[..end].count(fate => fate == :blooms) == wait.winners(end, seeds, due)
 
   if end > 0 {
     just_the_winners_bloom(seeds, fates, end - 1, due)
-    prove (fates[end - 1] == :blooms) == forecast.wins(end - 1, seeds, due)
+    prove (fates[end - 1] == :blooms) == wait.wins(end - 1, seeds, due)
   }
 }
