@@ -231,32 +231,3 @@ fn sleep_a_year(edit later: Meadow, now: Meadow, due: [Seed]) -> Bool {
   proof the_dead_change_no_winner(turn.seeds, turn.fates, turn.seeds.size, due)
   later.flowers().is_empty() and later.has_living_seed()
 }
-
-// The best fed of the seedlings has no rival that outranks it.
-proof fn one_seedling_always_wins(seeds: [Seed], fates: [Fate]) {
-  require spring.losers_had_a_rival(seeds, fates)
-  require any i in 0..seeds.size { has_sprouted(fates[i]) }
-  claim fates.has(:blooms)
-
-  prove fates[best_seedling(seeds, fates, seeds.size)] == :blooms
-}
-
-// The place of the seedling that outranks all the others among the first few seeds, or else -1.
-spec fn best_seedling(seeds: [Seed], fates: [Fate], count: Int) -> Int {
-  require 0 <= count <= seeds.size and fates.size == seeds.size
-  decreases count
-  claim -1 <= result < count and (result == -1 or has_sprouted(fates[result]))
-  claim every i in 0..count {
-    if has_sprouted(fates[i]) and i != result {
-      result >= 0 and not spring.outranks(seeds, i, result)
-    }
-  }
-
-  if count == 0 { return -1 }
-  (best, last) = (best_seedling(seeds, fates, count - 1), count - 1)
-  if has_sprouted(fates[last]) and (best == -1 or spring.outranks(seeds, last, best)) {
-    last
-  } else {
-    best
-  }
-}

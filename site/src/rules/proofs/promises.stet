@@ -1,4 +1,5 @@
-// Why the winners can be counted years ahead, though seeds die and the others' places shift.
+// Why the winners can be counted years ahead, though seeds die and the others' places shift, and
+// why a spring that has seedlings always has a winner.
 part of promises
 
 spec fn all_winners(seeds: [Seed], due: [Seed]) -> Int { wait.winners(seeds.size, seeds, due) }
@@ -56,5 +57,34 @@ proof fn just_the_winners_bloom(seeds: [Seed], fates: [Fate], end: Int, due: [Se
   if end > 0 {
     just_the_winners_bloom(seeds, fates, end - 1, due)
     prove (fates[end - 1] == :blooms) == wait.wins(end - 1, seeds, due)
+  }
+}
+
+// The best fed of the seedlings has no rival that outranks it.
+proof fn one_seedling_always_wins(seeds: [Seed], fates: [Fate]) {
+  require spring.losers_had_a_rival(seeds, fates)
+  require any i in 0..seeds.size { has_sprouted(fates[i]) }
+  claim fates.has(:blooms)
+
+  prove fates[best_seedling(seeds, fates, seeds.size)] == :blooms
+}
+
+// The place of the seedling that outranks all the others among the first few seeds, or else -1.
+spec fn best_seedling(seeds: [Seed], fates: [Fate], count: Int) -> Int {
+  require 0 <= count <= seeds.size and fates.size == seeds.size
+  decreases count
+  claim -1 <= result < count and (result == -1 or has_sprouted(fates[result]))
+  claim every i in 0..count {
+    if has_sprouted(fates[i]) and i != result {
+      result >= 0 and not spring.outranks(seeds, i, result)
+    }
+  }
+
+  if count == 0 { return -1 }
+  (best, last) = (best_seedling(seeds, fates, count - 1), count - 1)
+  if has_sprouted(fates[last]) and (best == -1 or spring.outranks(seeds, last, best)) {
+    last
+  } else {
+    best
   }
 }
