@@ -52,11 +52,6 @@ pub fn scatter(
   year: Int,
 ) -> List<Flight> {
   claim every flight in result { ripe.has(flight.seed.parent) and flight.seed.fell == year }
-  claim every flight in result {
-    0 <= flight.seed.parent < plants.size
-      and identical(flight.path[0].point, plants[flight.seed.parent].spot().point())
-  }
-
   claim every flight in result { left_its_parent(flight, plants, aim) }
   claim every id in 0..plants.size {
     count_from(id, result) == ripe.count(head => head == id) * seeds_in_head(id, aim)

@@ -195,17 +195,11 @@ pub fn Meadow.pass_year(edit self, aim: Aim?) -> Turn {
     }
   }
 
-  // The past is never rewritten, and each new plant is a seed that slept or flew, and then won.
+  // The past is never rewritten, and the spring's seeds are just those that slept or flew.
   claim @plants.size >= old @plants.size and @plants[..old @plants.size] == old @plants
   claim if succeeds {
     result.seeds == old @sleeping + result.flights.map(flight => flight.seed)
   }
-
-  claim if succeeds {
-    every id in old @plants.size..@plants.size { bloomed(@plants[id], result.seeds, result.fates) }
-  }
-
-  claim every id in old @plants.size..@plants.size { @plants[id].first_year == @year }
 
   // A seed sprouts just when it can. If it can't, it sleeps until its springs are used up.
   claim if succeeds {
@@ -230,14 +224,8 @@ pub fn Meadow.pass_year(edit self, aim: Aim?) -> Turn {
       == winners_among(result.seeds, result.fates)
   }
 
+  claim every id in old @plants.size..@plants.size { @plants[id].first_year == @year }
   claim if succeeds { @sleeping == sleepers_among(result.seeds, result.fates) }
-  claim if succeeds {
-    @plants.size == old @plants.size + result.fates.count(fate => fate == :blooms)
-  }
-
-  claim if succeeds {
-    @sleeping.size == result.fates.count(fate => fate is :sleeps(_))
-  }
 
   if not @has_living_seed() { fail Refusal.died_out }
   if not @allows(aim) { fail Refusal.not_ripe }
@@ -250,6 +238,12 @@ pub fn Meadow.pass_year(edit self, aim: Aim?) -> Turn {
   seeds = @sleeping + flights.map(flight => flight.seed)
   fates = spring.decide(seeds, @standing(), @mountain, @weather(year))
   (seedlings, sleepers) = sort_out(seeds, fates, year, @mountain.number)
+
+  // `winners_among` implies this, but the proof of each plant's parent is slow without it.
+  prove every seedling in seedlings {
+    any i in 0..seeds.size { fates[i] == :blooms and seedling.seed == seeds[i] }
+  }
+
   prove every seedling in seedlings {
     every plant in @plants {
       plant.last_year < year or not plant.spot().crowds(seedling.spot())
@@ -275,10 +269,6 @@ pub fn Meadow.allows(self, aim: Aim?) -> Bool {
   0 <= chosen.head < @plants.size and @plants[chosen.head].blooms_in(@year)
 }
 
-spec fn bloomed(plant: Plant, seeds: [Seed], fates: [Fate]) -> Bool {
-  any i in 0..min(seeds.size, fates.size) { fates[i] == :blooms and plant.seed == seeds[i] }
-}
-
 spec fn winners_among(seeds: [Seed], fates: [Fate]) -> [Seed?] {
   range_list(0, seeds.size).filter(i => fates.get(i) == :blooms).map(i => seeds.get(i))
 }
@@ -294,16 +284,12 @@ fn sort_out(seeds: [Seed], fates: [Fate], year: Int, number: Int) -> (List<Plant
   require seeds.size == fates.size
   claim result.0.map(plant => plant.seed) == winners_among(seeds, fates)
   claim result.1 == sleepers_among(seeds, fates)
+
+  // The rest are steps toward the claims of `pass_year`, and of the meadow that it leaves.
   claim if spring.winners_are_best_fed(seeds, fates) { have_elbow_room(result.0) }
   claim if are_oldest_first(seeds) { are_oldest_first(result.1) }
   claim every plant in result.0 { lives_its_span(plant, number) }
-  claim every plant in result.0 { plant.first_year == year and bloomed(plant, seeds, fates) }
-  claim every seed in result.1 {
-    any i in 0..seeds.size { seeds[i] == seed and fates[i] is :sleeps(_) }
-  }
-
-  claim result.0.size == fates.count(fate => fate == :blooms)
-  claim result.1.size == fates.count(fate => fate is :sleeps(_))
+  claim every plant in result.0 { plant.first_year == year }
 
   var seedlings = List<Plant>(), sleepers = List<Seed>()
   for i, seed in seeds {

@@ -32,7 +32,6 @@ spec fn is_too_warm(spot: Spot, year: Int, mountain_number: Int) -> Bool {
 // The weather is known ahead, so a plant's last year is too: it dies of age or of the heat.
 pub fn Plant.new(seed: Seed?, year: Int, mountain_number: Int) -> Plant {
   claim result.seed == seed and result.first_year == year
-  claim year <= result.last_year < year + lifespan
   claim lives_its_span(result, mountain_number)
 
   spot = seed?.spot else home

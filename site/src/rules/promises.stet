@@ -163,8 +163,10 @@ fn blooms_next_spring(now: Meadow, year: Int, flowers: Int, due: [Seed]) -> Bool
   prove every i, seed in now.sleeping { has_sprouted(turn.fates[i]) == due.has(seed) }
   proof just_the_winners_bloom(now.sleeping, turn.fates, now.sleeping.size, due)
 
-  // Just the new plants are in flower.
+  // Just the new plants are in flower. `pass_year` gives them as a list of the winners, and this
+  // proof needs them as a count.
   spec (older, newer) = (after.plants[..now.plants.size], after.plants[now.plants.size..])
+  prove newer.size == turn.fates.count(fate => fate == :blooms)
   prove older.count(plant => plant.blooms_in(year)) == 0
   prove every plant in newer { plant.blooms_in(year) }
   prove newer.count(plant => plant.blooms_in(year)) == flowers
