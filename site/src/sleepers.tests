@@ -2,9 +2,9 @@ import test_tabs { BrowserTab, css, wait }
 import ./paint/camera { Camera }
 import ./playing { burst, close_up, color_at, is_near, load, open_game, open_saved }
 import ./rules/flight { Throw }
+import ./rules/forecast
 import ./rules/players { Uphill }
 import ./rules/spot { Point }
-import ./rules/forecast
 
 with test_tabs
 
